@@ -1,0 +1,86 @@
+// Reads the clerks' shorthand. This replaces `read_sheet` in python/amendment_sheet.py, and has to
+// accept exactly the same sheets.
+import scan { Scanner }
+import ./entry { Action, Entry, Number, Place }
+import ./lines { Problem }
+
+const letters_and_digits = ascii_set_where(c => c is 'a'..='z' | 'A'..='Z' | '0'..='9')
+const id_bytes = ascii_set_where(c => letters_and_digits.has(c) or c is '.' | '_' | '/' | '-')
+const digits = ascii_set("0123456789")
+
+// Returns the entries in the sheet's order, or fails at the first bad line.
+pub fn read_sheet(text: Str) -> List<Entry> {
+  var entries = List<Entry>()
+  lines.each_line(text, line => entries.push(read_entry(line)))
+  entries
+}
+
+fn read_entry(line: Str) -> Entry {
+  if line.char_list().any(c => is_unprintable(c)) {
+    fail Problem { message: "the line has a control character" }
+  }
+
+  var scanner = scan.new(line)
+  id = read_id(edit scanner)
+  parent: Text? = if scanner.eat(" to ") { read_id(edit scanner) } else { none }
+  start = read_place(edit scanner)
+  thru: Place? = if scanner.eat(" thru") { read_place(edit scanner) } else { none }
+  action = read_action(edit scanner)
+  affected = read_words(edit scanner)
+  inserted = if scanner.eat(" insert ") { read_words(edit scanner) } else { "" }
+
+  if not scanner.is_at_end() {
+    fail expected("`insert` and its words, or the end of the line")
+  }
+
+  if action == :after and inserted.is_empty() { fail expected("`insert` and its words") }
+  if action == :after and thru is not none { fail expected("`strike` after `thru` and its place") }
+  Entry { id, parent, start, thru, action, affected, inserted }
+}
+
+// Control characters, line separators and changes of direction could disguise a question.
+fn is_unprintable(c: Char) -> Bool {
+  Int(c) is 0..=0x1f | 0x7f..=0x9f | 0x2028..=0x202e | 0x2066..=0x2069
+}
+
+fn read_id(edit scanner: Scanner) -> Text {
+  id = scanner.eat_while(id_bytes)
+  if id.is_empty() or not letters_and_digits.has(id[0]) { fail expected("an id, such as A1") }
+  id
+}
+
+fn read_place(edit scanner: Scanner) -> Place {
+  page = read_number(edit scanner, " p") else fail expected("a page, such as p3")
+  line = read_number(edit scanner, " l") else fail expected("a line, such as l12")
+  word = read_number(edit scanner, " w") else fail expected("a word's number, such as w4")
+  Place { page, line, word }
+}
+
+fn read_number(edit scanner: Scanner, prefix: Str) -> Number? {
+  if not scanner.eat(prefix) { return none }
+  written = scanner.eat_while(digits)
+  if written.starts_with("0") { return none }
+  Number.of(try written.to_int())
+}
+
+fn read_action(edit scanner: Scanner) -> Action {
+  if scanner.eat(" strike ") { return :strike }
+  if scanner.eat(" after ") { return :after }
+  fail expected("`strike` or `after`, and the affected words")
+}
+
+fn read_words(edit scanner: Scanner) -> Text {
+  if not scanner.eat("\"") { fail expected("words in quotes") }
+  var words = ""
+  loop {
+    words.add(scanner.eat_until('"'))
+    if not scanner.eat("\"") { fail expected("a closing quote") }
+    if not scanner.eat("\"") { break }
+    words.push('"')
+  }
+
+  if words.is_blank() { fail expected("words between the quotes") }
+  words.trim()
+}
+
+fn expected(what: Str) -> Problem { Problem { message: "expected {what}" } }

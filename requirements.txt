@@ -1,0 +1,1 @@
+# files: python/amendment_sheet.py

@@ -1,0 +1,124 @@
+// A sheet's amendments, checked against each other and put in voting order.
+import ./entry { Entry, Place }
+import ./lines { Problem }
+import ./rules { Order, Rules }
+import ./span { Span }
+
+// `parent` is a position in the agenda.
+pub data Amendment { entry: Entry, span: Span, parent: Size? }
+
+pub type Agenda { pub readonly amendments: List<Amendment> }
+  // An amendment comes before the one that it amends.
+  claim every at, amendment in @amendments {
+    if amendment.parent is some(parent) { at < parent < @amendments.size }
+  }
+
+pub fn Agenda.new(entries: [Entry], rules: Rules) -> Agenda {
+  // The agenda has each of the sheet's entries exactly once, with the parent that the sheet names.
+  claim if succeeds { is_permutation(result.entries(), entries) }
+
+  claim if succeeds {
+    every each in result.amendments { names_parent(result.entries(), each) }
+  }
+
+  ordered = in_voting_order(entries, rules)
+  positions = positions_by_id(ordered)
+  var amendments = List<Amendment>()
+  for at, entry in ordered {
+    invariant amendments.size == at
+    invariant every done, each in amendments {
+      each.entry == ordered[done] and names_parent(ordered, each)
+    }
+
+    parent = find_parent(entry, positions)
+    if parent is some(found) and found <= at { panic("the order put a parent too early") }
+    amendments.push(Amendment { entry, span: Span.of_entry(entry), parent })
+  }
+
+  prove amendments.map(each => each.entry) == ordered
+  Agenda { amendments }
+}
+
+spec fn Agenda.entries(self) -> [Entry] { @amendments.map(each => each.entry) }
+
+spec fn names_parent(entries: [Entry], amendment: Amendment) -> Bool {
+  parent = amendment.parent else return amendment.entry.parent is none
+  parent < entries.size and amendment.entry.parent == entries[parent].id
+}
+
+pub fn Agenda.find(self, id: Str) -> Size? { @amendments.find_where(each => each.entry.id == id) }
+
+fn positions_by_id(entries: [Entry]) -> Map<Text, Size> {
+  claim if succeeds {
+    every id, at in result { at < entries.size and entries[at].id == id }
+  }
+
+  var positions = Map<Text, Size>()
+  for at, entry in entries {
+    if positions.has(entry.id) { fail Problem { message: "{entry.id} is on the sheet twice" } }
+    positions[entry.id] = at
+  }
+
+  positions
+}
+
+fn find_parent(entry: Entry, positions: Map<Text, Size>) -> Size? {
+  id = entry.parent else return none
+  some(positions.get(id)
+    else fail Problem { message: "{entry.id} amends {id}, which isn't on the sheet" })
+}
+
+// An entry's key has the ranks of its ancestors, and then its own. That keeps each family together.
+// The key ends with a number above every rank, which puts a parent after its own amendments.
+fn in_voting_order(entries: [Entry], rules: Rules) -> List<Entry> {
+  claim if succeeds { is_permutation(result, entries) }
+
+  positions = positions_by_id(entries)
+  ranks = ranks_by(entries, rules.order)
+  var keys = Map<Text, List<Size>>()
+  for at, entry in entries {
+    ancestors = lineage(entries, positions, at)
+    if ancestors.size > rules.max_degree {
+      fail Problem {
+        message: "{entry.id} is of degree {ancestors.size}, and the rules allow {rules.max_degree}",
+      }
+    }
+
+    keys[entry.id] = ancestors.map(ancestor => ranks[ancestor]) + [entries.size]
+  }
+
+  entries.sorted_by(entry => keys.get(entry.id) else panic("every entry has a key"))
+}
+
+// Returns the positions from the amendment to the bill down to this entry.
+fn lineage(entries: [Entry], positions: Map<Text, Size>, at: Size) -> List<Size> {
+  var chain: List<Size> = [at]
+  while find_parent(entries[chain[chain.size - 1]], positions) is some(parent) {
+    if chain.size == entries.size {
+      fail Problem { message: "the parents of {entries[at].id} go round in a circle" }
+    }
+
+    chain.push(parent)
+  }
+
+  chain.reversed()
+}
+
+// Gives each entry a different rank. Ties keep the sheet's order.
+fn ranks_by(entries: [Entry], order: Order) -> List<Size> {
+  var spans = List<Span>()
+  for entry in entries { spans.push(Span.of_entry(entry)) }
+
+  var sorted = List.filled_by(entries.size, at => at)
+  match order {
+    :wider_first => sorted.sort_by(at => (spans[at].first, negated(spans[at].last)))
+    :narrower_first => sorted.sort_by(at => (spans[at].last, negated(spans[at].first)))
+    :as_listed => {}
+  }
+
+  var ranks = List<Size>.filled(entries.size, 0)
+  for rank, at in sorted { ranks[at] = rank }
+  ranks
+}
+
+fn negated(point: span.Point) -> span.Point { (-point.0, -point.1, -point.2) }

@@ -1,6 +1,7 @@
 // A sheet's amendments, checked against each other and put in voting order.
 import ./entry { Entry, Place }
 import ./lines { Problem }
+import ./quotes
 import ./rules { Order, Rules }
 import ./span { Span }
 
@@ -22,6 +23,7 @@ pub fn Agenda.new(entries: [Entry], rules: Rules) -> Agenda {
   }
 
   ordered = in_voting_order(entries, rules)
+  quotes.check_against_each_other(entries)
   positions = positions_by_id(ordered)
   var amendments = List<Amendment>()
   for at, entry in ordered {
@@ -31,7 +33,11 @@ pub fn Agenda.new(entries: [Entry], rules: Rules) -> Agenda {
     }
 
     parent = find_parent(entry, positions)
-    if parent is some(found) and found <= at { panic("the order put a parent too early") }
+    if parent is some(found) {
+      if found <= at { panic("the order put a parent too early") }
+      quotes.check_against_parent(entry, ordered[found])
+    }
+
     amendments.push(Amendment { entry, span: Span.of_entry(entry), parent })
   }
 

@@ -2,14 +2,19 @@
 import cli
 import io
 import system
+import ./agenda { Agenda }
 import ./comparison
 import ./lines { BadLine, Problem }
+import ./report
+import ./rules { Rules, read_rules }
+import ./shorthand
 
 // Works out the voting order of a sheet of amendments, and which of them fall away.
 data Options { command: Command }
 
 type Command =
-  | compare(sheet: cli.File)  // compare the old reader's fields with the new one's
+  | compare(sheet: cli.File)                 // compare the old reader's fields with the new one's
+  | order(sheet: cli.File, rules: cli.File)  // list the voting order, and what overlaps
 
 Options is cli.Cli { command as "COMMAND" }
 
@@ -22,6 +27,10 @@ fn load<T: Owned>(file: cli.File, parse: fn(Str) -> T fails BadLine | Problem) -
       Problem(problem) => Problem { message: "{file}: {problem.message}" }
     }
   }
+}
+
+fn load_agenda(sheet: cli.File, rules: Rules) -> Agenda {
+  load(sheet, text => Agenda.new(shorthand.read_sheet(text), rules))
 }
 
 fn print_lines(texts: [Text]) { io.write_stdout(texts.map(text => "{text}\n").join("")) }
@@ -39,9 +48,15 @@ fn compare(sheet: cli.File) -> u8 {
   }
 }
 
+fn order(sheet: cli.File, rules: cli.File) -> u8 {
+  print_lines(report.voting_order(load_agenda(sheet, load(rules, read_rules))))
+  0
+}
+
 fn run(command: Command) -> u8 {
   match command {
     :compare(sheet) => compare(sheet)
+    :order(sheet, rules) => order(sheet, rules)
   }
 }
 

@@ -8,8 +8,16 @@ const sheet = """
   A4 p4 l1 w2 after "Minister" insert "alone"
   """
 
+const rules_file = """
+  max_degree = 2
+  order = narrower_first
+  identical_to_rejected = falls
+  wider_than_adopted = stands
+  rival_insertion = stands
+  """
+
 fn at_desk(scene: fn()) {
-  scenarios.run(main, autostart: false, files: [("sheet", sheet)], scene)
+  scenarios.run(main, autostart: false, files: [("sheet", sheet), ("rules", rules_file)], scene)
 }
 
 fn stopped(message: Str) -> CommandResult {
@@ -23,5 +31,51 @@ test "compare runs both readers" with scenarios {
     write_file("sheet", "\nA1 p3")
     expect run_command("compare sheet") == stopped("sheet: line 2: expected a line, such as l12")
     expect run_command("compare other") == stopped("other: no such file or folder")
+  })
+}
+
+test "order lists the votes, and finds nested, identical and competing proposals" with scenarios {
+  more = """
+    A5 p3 l12 w5 thru p3 l14 w2 strike "days ... notice."
+    A6 p4 l1 w2 after "Minister" insert "alone"
+    A7 p4 l1 w1 after "The Minister" insert "jointly"
+    A8 p3 l13 w1 strike "written"
+    A9 to A3 p3 l12 w1 thru p3 l12 w2 strike "ninety days"
+    """
+
+  expected = """
+    1. A2: in A1, word 1, strike "sixty" and insert "ninety"
+    2. A1: page 3, line 12, word 4, strike "thirty days" and insert "sixty days"
+       competes with A3, A5
+    3. A9: in A3, word 1 through 2, strike "ninety days"
+    4. A3: page 3, line 12, word 4, strike "thirty days" and insert "ninety days"
+       competes with A1, A5
+    5. A8: page 3, line 13, word 1, strike "written"
+       is nested in A5
+    6. A5: page 3, line 12, word 5 through page 3, line 14, word 2, strike "days ... notice."
+       competes with A1, A3
+       contains A8
+    7. A4: page 4, line 1, word 2, after "Minister" insert "alone"
+       is identical to A6
+       inserts at the same place as A7
+    8. A6: page 4, line 1, word 2, after "Minister" insert "alone"
+       is identical to A4
+       inserts at the same place as A7
+    9. A7: page 4, line 1, word 1, after "The Minister" insert "jointly"
+       inserts at the same place as A4, A6
+    """
+
+  at_desk(() => {
+    write_file("sheet", "{sheet}\n{more}")
+    expect run_command("order sheet rules") == CommandResult { stdout: "{expected}\n" }
+  })
+}
+
+test "a mistake names the file that it's in" with scenarios {
+  at_desk(() => {
+    write_file("rules", rules_file.replace("2", "1"))
+    expect run_command("order sheet rules")
+      == stopped("sheet: A2 is of degree 2, and the rules allow 1")
+    expect run_command("order rules sheet") == stopped("sheet: line 1: expected `name = value`")
   })
 }

@@ -28,6 +28,9 @@ fn point(place: Place) -> Point { (place.page, place.line, 2 * place.word) }
 
 pub fn Span.is_gap(self) -> Bool { @first.2 % 2 == 1 }
 
+// For a span within one line, the slice of that line's words that it strikes. A gap's is empty.
+pub fn Span.word_range(self) -> (Int, Int) { ((@first.2 - 1) / 2, @last.2 / 2) }
+
 pub spec fn covers(span: Span, at: Point) -> Bool { span.first <= at and at <= span.last }
 
 // Says where this span lies, as seen from the other.

@@ -1,0 +1,26 @@
+// What an amendment inserts, once amendments to it have been adopted.
+import ./span { Span }
+
+pub data Change { span: Span, wording: Text }
+
+// `changes` are in the order of their adoption, and their spans count the words of `original`.
+// Insertions at one place keep that order, and a wider change replaces the earlier ones inside it.
+pub fn amended(original: Str, changes: [Change]) -> Text {
+  var in_force = List<Change>()
+  for change in changes {
+    in_force.retain(earlier => earlier.span.overlap(change.span) != :inside)
+    in_force.push(change)
+  }
+
+  words = original.words().list()
+  var parts = List<Text>(), next = 0
+  for change in in_force.sorted_by(each => each.span.first) {
+    (from, to) = change.span.word_range()
+    parts.push(words[next..from].join(" "))
+    parts.push(change.wording)
+    next = to
+  }
+
+  parts.push(words[next..].join(" "))
+  parts.filter(part => not part.is_empty()).join(" ")
+}

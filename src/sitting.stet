@@ -1,0 +1,139 @@
+// Where each amendment stands, as results are recorded.
+import ./agenda { Agenda }
+import ./relation { Relation }
+import ./rules { Rules }
+import ./wording { Change }
+
+pub type Outcome = adopted | rejected | withdrawn
+
+// `amendment` is a position in the agenda.
+pub data Decision { amendment: Size, outcome: Outcome }
+
+// An amendment falls by its relation to the one that was decided, or because its parent has gone.
+pub type Reason = overtaken(Relation) | with_parent
+
+// `decision` is a position in the list of decisions.
+pub type Standing =
+  | pending
+  | decided(decision: Size)
+  | withdrawn(decision: Size)
+  | fallen(reason: Reason, decision: Size)
+
+pub type Refusal = not_pending | waits_for(amendment: Size)
+
+pub type Sitting {
+  pub readonly agenda: Agenda,
+  pub readonly rules: Rules,
+  pub readonly decisions: List<Decision>,
+  pub readonly standings: List<Standing>,  // one for each amendment in the agenda
+  pub readonly wordings: List<Text>,       // what each inserts, with the amendments adopted to it
+}
+
+pub fn Sitting.new(take agenda: Agenda, rules: Rules) -> Sitting {
+  standings = List.filled(agenda.amendments.size, Standing.pending)
+  wordings = agenda.amendments.map(each => each.entry.inserted)
+  Sitting { agenda, rules, decisions: [], standings, wordings }
+}
+
+pub fn Sitting.next_question(self) -> Size? { @standings.find(:pending) }
+
+// Any pending amendment may be withdrawn, but a vote has to wait for the amendments to it.
+pub fn Sitting.record(edit self, at: Size, outcome: Outcome) {
+  require at < @standings.size
+
+  if @standings[at] != :pending { fail Refusal.not_pending }
+  if outcome != :withdrawn and @pending_child(at) is some(child) { fail Refusal.waits_for(child) }
+
+  decision = @decisions.size
+  @close(at, outcome)
+  for other in 0..@standings.size { @drop_if_overtaken(other, decision) }
+  @reconsider_ancestors(at)
+}
+
+fn Sitting.parent(self, at: Size) -> Size? { @agenda.amendments[at].parent }
+
+fn Sitting.pending_child(self, at: Size) -> Size? {
+  for child in 0..at {
+    if @standings[child] == :pending and @parent(child) == at { return child }
+  }
+
+  none
+}
+
+fn Sitting.close(edit self, at: Size, outcome: Outcome) {
+  decision = @decisions.size
+  @decisions.push(Decision { amendment: at, outcome })
+  @standings[at] = if outcome == :withdrawn { :withdrawn(decision) } else { :decided(decision) }
+  if outcome == :withdrawn { drop_orphans(edit @standings, @agenda, at, decision) }
+  if outcome == :adopted and @parent(at) is some(parent) {
+    @wordings[parent] = as_amended(@agenda, @decisions, @wordings, parent)
+  }
+}
+
+fn as_amended(agenda: Agenda, decisions: [Decision], wordings: [Text], at: Size) -> Text {
+  var changes = List<Change>()
+  for decision in decisions {
+    child = agenda.amendments[decision.amendment]
+    if decision.outcome == :adopted and child.parent == at {
+      changes.push(Change { span: child.span, wording: wordings[decision.amendment] })
+    }
+  }
+
+  wording.amended(agenda.amendments[at].entry.inserted, changes)
+}
+
+// Once the last amendment to a proposal is out of the way, the proposal's wording is final, and may
+// turn out to be one that the chamber has already voted on.
+fn Sitting.reconsider_ancestors(edit self, at: Size) {
+  var current = at
+  while @parent(current) is some(parent) {
+    for decision in 0..@decisions.size { @drop_if_overtaken(parent, decision) }
+    current = parent
+  }
+}
+
+fn Sitting.drop_if_overtaken(edit self, at: Size, decision: Size) {
+  if @standings[at] != :pending { return }
+  relation = @overtaken_by(at, @decisions[decision]) else return
+  @standings[at] = :fallen(:overtaken(relation), decision)
+  drop_orphans(edit @standings, @agenda, at, decision)
+}
+
+// Returns the relation by which a decision makes a vote on this amendment needless, if it does.
+fn Sitting.overtaken_by(self, at: Size, decision: Decision) -> Relation? {
+  own = @agenda.amendments[at]
+  other = @agenda.amendments[decision.amendment]
+
+  // If an identical proposal survives the decision, they all do. Asking that first keeps a sheet
+  // with thousands of copies quick.
+  if own.parent != other.parent or not falls(:identical, decision.outcome, @rules) { return none }
+
+  // A proposal that can still be amended isn't yet identical to anything.
+  is_same_wording = own.span == other.span
+    and @wordings[at] == @wordings[decision.amendment]
+    and @pending_child(at) is none
+  relation = try Relation.between(own.span, other.span, is_same_wording)
+  if falls(relation, decision.outcome, @rules) { relation } else { none }
+}
+
+fn falls(relation: Relation, outcome: Outcome, rules: Rules) -> Bool {
+  match outcome {
+    :withdrawn => false
+    :rejected => relation == :identical and rules.identical_to_rejected == :falls
+    :adopted => match relation {
+      :identical | :competing | :nested => true
+      :wider => rules.wider_than_adopted == :falls
+      :rival_insertion => rules.rival_insertion == :falls
+    }
+  }
+}
+
+// Drops what's pending below an amendment that has gone. Going backward meets parents first.
+fn drop_orphans(edit standings: List<Standing>, agenda: Agenda, gone: Size, decision: Size) {
+  for at in reverse 0..gone {
+    parent = agenda.amendments[at].parent else continue
+    if standings[at] == :pending and standings[parent] != :pending {
+      standings[at] = :fallen(:with_parent, decision)
+    }
+  }
+}

@@ -2,6 +2,7 @@
 import ./agenda { Agenda }
 import ./entry { Entry, Place }
 import ./relation { Relation }
+import ./sitting { Reason, Sitting }
 
 // Lists the amendments in voting order, each with those that it overlaps as the sheet has them.
 pub fn voting_order(agenda: Agenda) -> List<Text> {
@@ -56,3 +57,73 @@ pub fn motion(entry: Entry, wording: Str) -> Text {
 }
 
 fn spelled(place: Place) -> Text { "page {place.page}, line {place.line}, word {place.word}" }
+
+// The motion as it now stands, with whatever amendments to it were adopted.
+pub fn question(sitting: Sitting, at: Size) -> Text {
+  motion(sitting.agenda.amendments[at].entry, sitting.wordings[at])
+}
+
+pub fn next_question(sitting: Sitting) -> Text {
+  at = sitting.next_question() else return "No question remains."
+  note = if is_amended(sitting, at) { " as amended" } else { "" }
+  "Next question: {sitting.id(at)}{note}: {question(sitting, at)}"
+}
+
+fn is_amended(sitting: Sitting, at: Size) -> Bool {
+  sitting.wordings[at] != sitting.agenda.amendments[at].entry.inserted
+}
+
+// A line for each amendment, in voting order.
+pub fn status(sitting: Sitting) -> List<Text> {
+  List.filled_by(sitting.standings.size, at => status_line(sitting, at))
+}
+
+pub fn status_line(sitting: Sitting, at: Size) -> Text {
+  detail = match sitting.standings[at] {
+    :pending => "pending: {question(sitting, at)}"
+    :decided(decision) => "decided: {outcome(sitting, decision)}{replacement(sitting, decision)}"
+    :withdrawn(decision) => "withdrawn: in decision {decision + 1}"
+    :fallen(reason, decision) => "fallen: {explanation(sitting, at, reason, decision)}"
+  }
+
+  "{sitting.id(at)} {detail}"
+}
+
+fn outcome(sitting: Sitting, decision: Size) -> Text {
+  "{sitting.decisions[decision].outcome.name} in decision {decision + 1}"
+}
+
+// Names the wider amendment, if any, that was adopted over an adopted one.
+fn replacement(sitting: Sitting, decision: Size) -> Text {
+  if sitting.decisions[decision].outcome != :adopted { return "" }
+  own = sitting.agenda.amendments[sitting.decisions[decision].amendment]
+  wider = sitting.decisions[decision + 1..].first_where(later => {
+    other = sitting.agenda.amendments[later.amendment]
+    later.outcome == :adopted
+      and other.parent == own.parent
+      and own.span.overlap(other.span) == :inside
+  }) else return ""
+
+  ", and then replaced by {sitting.id(wider.amendment)}"
+}
+
+fn explanation(sitting: Sitting, at: Size, reason: Reason, decision: Size) -> Text {
+  cause = sitting.decisions[decision].amendment
+  event = "was {outcome(sitting, decision)}"
+  match reason {
+    :overtaken(relation) => {
+      if relation != :identical {
+        return "it {relation.phrase} {sitting.id(cause)}, which {event}"
+      }
+
+      subject = if is_amended(sitting, at) { "as amended, it" } else { "it" }
+      note = if is_amended(sitting, cause) { " as amended" } else { "" }
+      "{subject} {relation.phrase} {sitting.id(cause)}{note}, which {event}"
+    }
+    :with_parent => {
+      parent = sitting.parent(at) else panic("only an amendment with a parent falls with one")
+      if parent == cause { return "it amends {sitting.id(parent)}, which {event}" }
+      "it amends {sitting.id(parent)}, which fell when {sitting.id(cause)} {event}"
+    }
+  }
+}

@@ -50,7 +50,9 @@ pub fn Sitting.record(edit self, at: Size, outcome: Outcome) {
   @reconsider_ancestors(at)
 }
 
-fn Sitting.parent(self, at: Size) -> Size? { @agenda.amendments[at].parent }
+pub fn Sitting.id(self, at: Size) -> Str { @agenda.amendments[at].entry.id }
+
+pub fn Sitting.parent(self, at: Size) -> Size? { @agenda.amendments[at].parent }
 
 fn Sitting.pending_child(self, at: Size) -> Size? {
   for child in 0..at {

@@ -1,0 +1,76 @@
+import ./lines { BadLine }
+import ./samples { agenda_of, usual_rules }
+
+const sheet = """
+  A p1 l1 w1 strike "a" insert "x"
+  A1 to A p1 l1 w1 strike "x" insert "y: z"
+  B p1 l1 w1 strike "a"
+  C p2 l1 w1 strike "c"
+  """
+
+// Minutes that are already saved look like this, and have to stay readable.
+const saved = """
+  rules: identical_to_rejected falls, wider_than_adopted stands, rival_insertion stands
+  A1 adopted: in A, word 1, strike "x" and insert "y: z"
+  A adopted: page 1, line 1, word 1, strike "a" and insert "y: z"
+  """
+
+fn reopen(text: Str, on: Str = sheet) -> Minutes { Minutes.read(agenda_of(on), usual_rules, text) }
+
+fn complaint(text: Str, on: Str) -> Text {
+  _ = reopen(text, on) catch BadLine(bad) { return "{bad.line_number}: {bad.message}" }
+  "accepted"
+}
+
+test "results are written down, and read back to the same sitting" {
+  start = each("", "# Tuesday")
+  var minutes = reopen(start)
+  expect minutes.enter("A1 adopted").is_empty()
+  expect minutes.enter("A adopted") == [2]
+  expect minutes.text == "{start}\n{saved}\n".trim_start()
+  expect reopen(minutes.text) == minutes
+}
+
+test "a result gets its own line, even if the file lacks its last line ending" {
+  var minutes = reopen(saved)
+  _ = minutes.enter("C withdrawn")
+  expect minutes.text == "{saved}\nC withdrawn: page 2, line 1, word 1, strike \"c\"\n"
+}
+
+const refusals: List<(Text, Text)> = [
+  ("A1", "expected an id, and then adopted, rejected or withdrawn"),
+  ("A1 adopted twice", "expected an id, and then adopted, rejected or withdrawn"),
+  ("Z adopted", "Z isn't on the sheet"),
+  ("A adopted", "the question is on A1, not A"),
+  ("B rejected", "the question is on A1, not B"),
+  ("C adopted", "C isn't pending (C withdrawn: in decision 1)"),
+]
+
+test "a result that's refused changes nothing" {
+  var minutes = reopen("")
+  _ = minutes.enter("C withdrawn")
+  before = copy minutes
+  (typed, message) = refusals[each(0..refusals.size)]
+  _ = minutes.enter(typed) catch problem {
+    expect problem.message == message and minutes == before
+    return
+  }
+
+  panic("accepted {typed}")
+}
+
+test "a late amendment joins the sitting, and may fall by an earlier decision" {
+  minutes = reopen(saved, "L p1 l1 w1 strike \"a\" insert \"w\"\n{sheet}")
+  expect report.status(minutes.sitting)[0]
+    == "L fallen: it competes with A, which was adopted in decision 2"
+}
+
+test "minutes that don't fit the sheet or the rules are refused" {
+  expect complaint(saved, sheet.replace("y: z", "w"))
+    == "2: going by the sheet, this would be `A1 adopted: in A, word 1, strike \"x\" and insert \"w\"`"
+  expect complaint(saved, sheet.replace("A1", "A9")) == "2: A1 isn't on the sheet"
+  expect complaint(saved, "{sheet}\nA2 to A p1 l1 w1 after \"x\" insert \"w\"")
+    == "3: A2 has to be decided before A, which it amends"
+  expect complaint("{saved}\nB adopted", sheet).starts_with("4: B isn't pending")
+  expect complaint(saved.replace("falls", "stands"), sheet).starts_with("1: minutes kept under")
+}

@@ -1,5 +1,8 @@
 // These tests run the real main on a simulated machine.
-import server/scenarios { CommandResult, run_command, write_file }
+import server/scenarios {
+  CommandResult, becomes_true, check_all_or_nothing, check_concurrent, read_file, run_command,
+  start_command, write_file,
+}
 
 const sheet = """
   A1 p3 l12 w4 strike "thirty days" insert "sixty days"
@@ -77,5 +80,94 @@ test "a mistake names the file that it's in" with scenarios {
     expect run_command("order sheet rules")
       == stopped("sheet: A2 is of degree 2, and the rules allow 1")
     expect run_command("order rules sheet") == stopped("sheet: line 1: expected `name = value`")
+  })
+}
+
+const vote_command = "vote sheet rules minutes"
+const status_command = "status sheet rules minutes"
+
+test "a sitting asks each question, explains each fall, and can be resumed" with scenarios {
+  first = """
+    The minutes have 0 decisions.
+    Next question: A2: in A1, word 1, strike "sixty" and insert "ninety"
+    A2 decided: adopted in decision 1
+    Next question: A1 as amended: page 3, line 12, word 4, strike "thirty days" and insert "ninety days"
+    A1 decided: rejected in decision 2
+    A3 fallen: it is identical to A1 as amended, which was rejected in decision 2
+    Next question: A4: page 4, line 1, word 2, after "Minister" insert "alone"
+    """
+
+  last = """
+    A2 decided: adopted in decision 1
+    A1 decided: rejected in decision 2
+    A3 fallen: it is identical to A1 as amended, which was rejected in decision 2
+    A4 withdrawn: in decision 3
+    No question remains.
+    """
+
+  at_desk(() => {
+    expect run_command(status_command) == stopped("minutes: no such file or folder")
+    expect run_command(vote_command, input: "A2 adopted\n\n  A1\trejected\r\n")
+      == CommandResult { stdout: "{first}\n" }
+    expect run_command(vote_command, input: "A4 withdrawn").stdout
+      .starts_with("The minutes have 2 ")
+    expect run_command(status_command) == CommandResult { stdout: "{last}\n" }
+  })
+}
+
+test "a refused result isn't saved, and the sitting goes on" with scenarios {
+  at_desk(() => {
+    refused = run_command(vote_command, input: "A1 adopted\n")
+    expect refused.stderr == "amendments: not recorded: the question is on A2, not A1\n"
+    expect refused.exit_code == 1 and read_file("minutes") is none
+
+    mixed = run_command(vote_command, input: concat([[0xff], " adopted\nA2 rejected\n"]))
+    expect mixed.exit_code == 1 and mixed.stdout.contains("A2 decided: rejected in decision 1")
+  })
+}
+
+test "a file that isn't minutes is never written over" with scenarios {
+  at_desk(() => {
+    name = each("sheet", "rules")
+    before = read_file(name)
+    expect run_command("vote sheet rules {name}", input: "A2 adopted\n").exit_code == 2
+    expect read_file(name) == before
+  })
+}
+
+test "a desk answers as results are typed, and sees what another has recorded" with scenarios {
+  at_desk(() => {
+    desk = start_command(vote_command)
+    expect becomes_true(1s, () => desk.stdout().contains("Next question: A2"))
+    expect run_command(vote_command, input: "A2 rejected\n").exit_code == 0
+
+    desk.type_text("A2 adopted\n")
+    expect becomes_true(1s, () => desk.stdout().contains("Next question: A1:"))
+    expect desk.stderr().contains("A2 isn't pending (A2 decided: rejected in decision 1)")
+
+    // What was announced survives a kill.
+    desk.type_text("A1 adopted\n")
+    expect becomes_true(1s, () => desk.stdout().contains("A1 decided"))
+    desk.signal(:kill)
+    expect run_command(status_command).stdout.contains("A1 decided: adopted in decision 2")
+  })
+}
+
+test "two desks that enter results at once lose none, and decide nothing twice" with scenarios {
+  second = each("A2 rejected", "A4 withdrawn", "A1 withdrawn")
+  at_desk(
+    () => check_concurrent(
+      vote_command,
+      vote_command,
+      first_input: "A2 adopted",
+      second_input: second,
+    )
+  )
+}
+
+test "whatever fails, a result is saved whole or not at all" with scenarios {
+  at_desk(() => {
+    expect run_command(vote_command, input: "A2 adopted").exit_code == 0
+    check_all_or_nothing(vote_command, input: "A1 adopted", reads: [status_command])
   })
 }

@@ -45,7 +45,7 @@ fn replay(edit sitting: Sitting, line: Str) {
   }
 }
 
-// Adds a result such as "A1 adopted", and returns the amendments that fall by it.
+// Adds a result such as "A1 adopted", and returns its amendment and then those that now fall.
 pub fn Minutes.enter(edit self, typed: Str) -> List<Size> {
   (at, outcome) = read_result(@sitting, typed)
 
@@ -60,12 +60,12 @@ pub fn Minutes.enter(edit self, typed: Str) -> List<Size> {
   record(edit @sitting, at, outcome)
   @text += "{preamble(@text, @sitting.rules)}{line}\n"
 
-  var fallen = List<Size>()
+  var changed: List<Size> = [at]
   for other, standing in @sitting.standings {
-    if other != at and standing != before[other] { fallen.push(other) }
+    if other != at and standing != before[other] { changed.push(other) }
   }
 
-  fallen
+  changed
 }
 
 // What has to be added before the next result. The file may be new, or edited by hand.

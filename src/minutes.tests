@@ -25,8 +25,8 @@ fn complaint(text: Str, on: Str) -> Text {
 test "results are written down, and read back to the same sitting" {
   start = each("", "# Tuesday")
   var minutes = reopen(start)
-  expect minutes.enter("A1 adopted").is_empty()
-  expect minutes.enter("A adopted") == [2]
+  expect minutes.enter("A1 adopted") == [0]
+  expect minutes.enter("A adopted") == [1, 2]
   expect minutes.text == "{start}\n{saved}\n".trim_start()
   expect reopen(minutes.text) == minutes
 }

@@ -1,7 +1,10 @@
 // Where each amendment stands, as results are recorded.
+part guarantees
+
 import ./agenda { Agenda }
 import ./relation { Relation }
 import ./rules { Rules }
+import ./span { Span, covers }
 import ./wording { Change }
 
 pub type Outcome = adopted | rejected | withdrawn
@@ -28,25 +31,58 @@ pub type Sitting {
   pub readonly standings: List<Standing>,  // one for each amendment in the agenda
   pub readonly wordings: List<Text>,       // what each inserts, with the amendments adopted to it
 }
+  // Each amendment has exactly one standing.
+  claim @standings.size == @agenda.amendments.size and @wordings.size == @standings.size
+
+  // An amendment to an amendment is settled before its parent's vote, and never outlasts it.
+  claim every at in 0..@standings.size { @has_its_place(at) }
+
+  // Every decision shows in its amendment's standing, so nothing is decided twice.
+  claim every number in 0..@decisions.size { @shows(number) }
+
+  // Nothing stops being pending except by a recorded decision, and each fall's reason is true.
+  claim every at in 0..@standings.size { @is_accounted_for(at) }
 
 pub fn Sitting.new(take agenda: Agenda, rules: Rules) -> Sitting {
+  claim result.agenda == old agenda and result.rules == rules and result.decisions.is_empty()
+  claim result.standings.all(standing => standing == :pending)
+
   standings = List.filled(agenda.amendments.size, Standing.pending)
   wordings = agenda.amendments.map(each => each.entry.inserted)
   Sitting { agenda, rules, decisions: [], standings, wordings }
 }
 
-pub fn Sitting.next_question(self) -> Size? { @standings.find(:pending) }
+pub fn Sitting.next_question(self) -> Size? {
+  // There's a question as long as anything is pending, and `record` can't refuse a vote on it.
+  claim (result is none) == not @standings.has(:pending)
+  claim if result is some(at) { @standings[at] == :pending and not @is_waiting(at) }
+
+  @standings.find(:pending)
+}
 
 // Any pending amendment may be withdrawn, but a vote has to wait for the amendments to it.
 pub fn Sitting.record(edit self, at: Size, outcome: Outcome) {
   require at < @standings.size
+  claim fails
+    == ((old self).standings[at] != :pending
+      or (outcome != :withdrawn and (old self).is_waiting(at)))
+  claim if fails { self == old self }
+  claim if succeeds {
+    @decisions == old @decisions + [Decision { amendment: at, outcome }]
+  }
+
+  claim @agenda == old @agenda and @rules == old @rules
+  claim keeps_settled(old @standings, @standings)
+
+  // Nothing stays pending whose words an adopted amendment has changed, unless a rule says so.
+  claim if (old self).has_no_stale_question() { @has_no_stale_question() }
 
   if @standings[at] != :pending { fail Refusal.not_pending }
   if outcome != :withdrawn and @pending_child(at) is some(child) { fail Refusal.waits_for(child) }
 
   decision = @decisions.size
   @close(at, outcome)
-  for other in 0..@standings.size { @drop_if_overtaken(other, decision) }
+  @drop_overtaken(decision)
   @reconsider_ancestors(at)
 }
 
@@ -55,6 +91,9 @@ pub fn Sitting.id(self, at: Size) -> Str { @agenda.amendments[at].entry.id }
 pub fn Sitting.parent(self, at: Size) -> Size? { @agenda.amendments[at].parent }
 
 fn Sitting.pending_child(self, at: Size) -> Size? {
+  require at < @standings.size
+  claim (result is not none) == @is_waiting(at)
+
   for child in 0..at {
     if @standings[child] == :pending and @parent(child) == at { return child }
   }
@@ -63,6 +102,12 @@ fn Sitting.pending_child(self, at: Size) -> Size? {
 }
 
 fn Sitting.close(edit self, at: Size, outcome: Outcome) {
+  proved require at < @standings.size and @standings[at] == :pending
+  proved require outcome == :withdrawn or not @is_waiting(at)
+  claim @decisions == old @decisions + [Decision { amendment: at, outcome }]
+  claim @agenda == old @agenda and @rules == old @rules
+  claim keeps_settled(old @standings, @standings)
+
   decision = @decisions.size
   @decisions.push(Decision { amendment: at, outcome })
   @standings[at] = if outcome == :withdrawn { :withdrawn(decision) } else { :decided(decision) }
@@ -84,17 +129,47 @@ fn as_amended(agenda: Agenda, decisions: [Decision], wordings: [Text], at: Size)
   wording.amended(agenda.amendments[at].entry.inserted, changes)
 }
 
+fn Sitting.drop_overtaken(edit self, decision: Size) {
+  require decision < @decisions.size
+  claim only_drops(old self, self)
+  claim every at, standing in @standings {
+    if standing == :pending { can_follow(@agenda, @rules, at, @decisions[decision]) }
+  }
+
+  for at in 0..@standings.size {
+    invariant only_drops(old self, self)
+    invariant every done in 0..at {
+      if @standings[done] == :pending { can_follow(@agenda, @rules, done, @decisions[decision]) }
+    }
+
+    @drop_if_overtaken(at, decision)
+  }
+}
+
 // Once the last amendment to a proposal is out of the way, the proposal's wording is final, and may
 // turn out to be one that the chamber has already voted on.
 fn Sitting.reconsider_ancestors(edit self, at: Size) {
+  claim only_drops(old self, self)
+
   var current = at
   while @parent(current) is some(parent) {
-    for decision in 0..@decisions.size { @drop_if_overtaken(parent, decision) }
+    invariant only_drops(old self, self)
+
+    for decision in 0..@decisions.size {
+      invariant only_drops(old self, self)
+
+      @drop_if_overtaken(parent, decision)
+    }
+
     current = parent
   }
 }
 
 fn Sitting.drop_if_overtaken(edit self, at: Size, decision: Size) {
+  require at < @standings.size and decision < @decisions.size
+  claim only_drops(old self, self)
+  claim if @standings[at] == :pending { can_follow(@agenda, @rules, at, @decisions[decision]) }
+
   if @standings[at] != :pending { return }
   relation = @overtaken_by(at, @decisions[decision]) else return
   @standings[at] = :fallen(:overtaken(relation), decision)
@@ -103,6 +178,10 @@ fn Sitting.drop_if_overtaken(edit self, at: Size, decision: Size) {
 
 // Returns the relation by which a decision makes a vote on this amendment needless, if it does.
 fn Sitting.overtaken_by(self, at: Size, decision: Decision) -> Relation? {
+  require at < @standings.size and decision.amendment < @standings.size
+  claim if result is some(relation) { @is_true_reason(at, relation, decision) }
+  claim if result is none { can_follow(@agenda, @rules, at, decision) }
+
   own = @agenda.amendments[at]
   other = @agenda.amendments[decision.amendment]
 
@@ -132,7 +211,26 @@ fn falls(relation: Relation, outcome: Outcome, rules: Rules) -> Bool {
 
 // Drops what's pending below an amendment that has gone. Going backward meets parents first.
 fn drop_orphans(edit standings: List<Standing>, agenda: Agenda, gone: Size, decision: Size) {
+  proved require gone < standings.size == agenda.amendments.size
+  proved require went_unvoted(standings[gone], decision)
+  proved require every at in 0..standings.size {
+    if is_orphan(standings, agenda, at) { agenda.amendments[at].parent == gone }
+  }
+
+  claim standings.size == old standings.size
+  claim every at in 0..standings.size { not is_orphan(standings, agenda, at) }
+  claim every at in 0..standings.size {
+    is_same_or_orphaned(old standings, standings, agenda, at, decision)
+  }
+
   for at in reverse 0..gone {
+    invariant standings.size == old standings.size and standings[gone] == (old standings)[gone]
+    invariant every left in 0..at { standings[left] == (old standings)[left] }
+    invariant every done in at..standings.size {
+      not is_orphan(standings, agenda, done)
+        and is_same_or_orphaned(old standings, standings, agenda, done, decision)
+    }
+
     parent = agenda.amendments[at].parent else continue
     if standings[at] == :pending and standings[parent] != :pending {
       standings[at] = :fallen(:with_parent, decision)

@@ -1,0 +1,132 @@
+// The terms of Sitting's claims. They say what a reason means in the text itself, and call none of
+// the code that finds relations or applies the rules.
+part of sitting
+
+spec fn is_settled_before(standing: Standing, decision: Int) -> Bool {
+  match standing {
+    :pending => false
+    :decided(by) | :withdrawn(by) | :fallen(_, by) => by < decision
+  }
+}
+
+spec fn went_unvoted(standing: Standing, decision: Int) -> Bool {
+  match standing {
+    :withdrawn(by) | :fallen(_, by) => by == decision
+    :pending | :decided(_) => false
+  }
+}
+
+spec fn Sitting.has_its_place(self, at: Size) -> Bool {
+  parent = @agenda.amendments[at].parent else return true
+  match @standings[parent] {
+    :pending => true
+    :decided(vote) => is_settled_before(@standings[at], vote)
+    :withdrawn(_) | :fallen(_, _) => @standings[at] != :pending
+  }
+}
+
+spec fn Sitting.shows(self, number: Size) -> Bool {
+  decision = @decisions[number]
+  decision.amendment < @standings.size and match @standings[decision.amendment] {
+    :decided(by) => by == number and decision.outcome != :withdrawn
+    :withdrawn(by) => by == number and decision.outcome == :withdrawn
+    :pending | :fallen(_, _) => false
+  }
+}
+
+spec fn Sitting.is_accounted_for(self, at: Size) -> Bool {
+  match @standings[at] {
+    :pending => true
+    :decided(by) | :withdrawn(by) => by < @decisions.size and @decisions[by].amendment == at
+    :fallen(:with_parent, by) => by < @decisions.size
+      and @agenda.amendments[at].parent is some(parent)
+      and went_unvoted(@standings[parent], by)
+    :fallen(:overtaken(relation), by) =>
+      by < @decisions.size and @is_true_reason(at, relation, @decisions[by])
+  }
+}
+
+spec fn Sitting.is_true_reason(self, at: Size, relation: Relation, decision: Decision) -> Bool {
+  if decision.amendment >= @standings.size { return false }
+  own = @agenda.amendments[at]
+  other = @agenda.amendments[decision.amendment]
+  is_adopted = decision.outcome == :adopted
+  own.parent == other.parent and match relation {
+    :identical => own.span == other.span
+      and @wordings[at] == @wordings[decision.amendment]
+      and (is_adopted or (decision.outcome == :rejected and @rules.identical_to_rejected == :falls))
+    :competing => is_adopted and competes(own.span, other.span)
+    :nested => is_adopted and encloses(other.span, own.span)
+    :wider => is_adopted and encloses(own.span, other.span) and @rules.wider_than_adopted == :falls
+    :rival_insertion =>
+      is_adopted and share_a_gap(own.span, other.span) and @rules.rival_insertion == :falls
+  }
+}
+
+spec fn meet(a: Span, b: Span) -> Bool { covers(a, b.first) or covers(b, a.first) }
+spec fn share_a_gap(a: Span, b: Span) -> Bool { a == b and a.is_gap() }
+
+spec fn encloses(outer: Span, inner: Span) -> Bool {
+  outer != inner and covers(outer, inner.first) and covers(outer, inner.last)
+}
+
+spec fn competes(a: Span, b: Span) -> Bool {
+  meet(a, b) and not (encloses(a, b) or encloses(b, a) or share_a_gap(a, b))
+}
+
+// True if a vote on this amendment still makes sense after the decision.
+spec fn can_follow(agenda: Agenda, rules: Rules, at: Size, decision: Decision) -> Bool {
+  own = agenda.amendments[at]
+  other = agenda.amendments[decision.amendment]
+  decision.outcome != :adopted
+    or own.parent != other.parent
+    or not meet(own.span, other.span)
+    or (encloses(own.span, other.span) and rules.wider_than_adopted == :stands)
+    or (share_a_gap(own.span, other.span) and rules.rival_insertion == :stands)
+}
+
+spec fn Sitting.has_no_stale_question(self) -> Bool {
+  every at, standing in @standings {
+    every decision in @decisions {
+      if standing == :pending { can_follow(@agenda, @rules, at, decision) }
+    }
+  }
+}
+
+spec fn keeps_settled(before: [Standing], after: [Standing]) -> Bool {
+  before.size == after.size and every at, was in before { was == :pending or after[at] == was }
+}
+
+// The two differ only in amendments that were pending.
+spec fn only_drops(before: Sitting, after: Sitting) -> Bool {
+  after.agenda == before.agenda
+    and after.rules == before.rules
+    and after.decisions == before.decisions
+    and keeps_settled(before.standings, after.standings)
+}
+
+spec fn Sitting.is_waiting(self, at: Size) -> Bool {
+  any child in 0..@standings.size {
+    @standings[child] == :pending and @agenda.amendments[child].parent == at
+  }
+}
+
+spec fn is_orphan(standings: [Standing], agenda: Agenda, at: Size) -> Bool {
+  standings[at] == :pending
+    and agenda.amendments[at].parent is some(parent)
+    and standings[parent] != :pending
+}
+
+spec fn is_same_or_orphaned(
+  before: [Standing],
+  after: [Standing],
+  agenda: Agenda,
+  at: Size,
+  decision: Size,
+) -> Bool {
+  after[at] == before[at]
+    or (before[at] == :pending
+      and after[at] == :fallen(:with_parent, decision)
+      and agenda.amendments[at].parent is some(parent)
+      and went_unvoted(after[parent], decision))
+}

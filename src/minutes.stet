@@ -47,6 +47,10 @@ fn replay(edit sitting: Sitting, line: Str) {
 
 // Adds a result such as "A1 adopted", and returns its amendment and then those that now fall.
 pub fn Minutes.enter(edit self, typed: Str) -> List<Size> {
+  // A result only adds to the minutes, and one that's refused leaves them alone.
+  claim @text.starts_with(old @text)
+  claim if fails { self == old self }
+
   (at, outcome) = read_result(@sitting, typed)
 
   // A vote on anything else is most likely a mistyped id.

@@ -75,10 +75,26 @@ fn is_amended(sitting: Sitting, at: Size) -> Bool {
 
 // A line for each amendment, in voting order.
 pub fn status(sitting: Sitting) -> List<Text> {
+  claim result.size == sitting.agenda.amendments.size
+  claim every at, line in result { lists(line, sitting, at) }
+
   List.filled_by(sitting.standings.size, at => status_line(sitting, at))
 }
 
+spec fn lists(line: Text, sitting: Sitting, at: Size) -> Bool {
+  id = sitting.agenda.amendments[at].entry.id
+  match sitting.standings[at] {
+    :pending => line.starts_with("{id} pending: ")
+    :decided(_) => line.starts_with("{id} decided: ")
+    :withdrawn(_) => line.starts_with("{id} withdrawn: ")
+    :fallen(_, _) => line.starts_with("{id} fallen: ")
+  }
+}
+
 pub fn status_line(sitting: Sitting, at: Size) -> Text {
+  require at < sitting.standings.size
+  claim lists(result, sitting, at)
+
   detail = match sitting.standings[at] {
     :pending => "pending: {question(sitting, at)}"
     :decided(decision) => "decided: {outcome(sitting, decision)}{replacement(sitting, decision)}"

@@ -138,9 +138,6 @@ fn Sitting.drop_overtaken(edit self, decision: Size) {
 
   for at in 0..@standings.size {
     invariant only_drops(old self, self)
-    invariant every done in 0..at {
-      if @standings[done] == :pending { can_follow(@agenda, @rules, done, @decisions[decision]) }
-    }
 
     @drop_if_overtaken(at, decision)
   }
@@ -153,13 +150,7 @@ fn Sitting.reconsider_ancestors(edit self, at: Size) {
 
   var current = at
   while @parent(current) is some(parent) {
-    invariant only_drops(old self, self)
-
-    for decision in 0..@decisions.size {
-      invariant only_drops(old self, self)
-
-      @drop_if_overtaken(parent, decision)
-    }
+    for decision in 0..@decisions.size { @drop_if_overtaken(parent, decision) }
 
     current = parent
   }
@@ -224,8 +215,10 @@ fn drop_orphans(edit standings: List<Standing>, agenda: Agenda, gone: Size, deci
   }
 
   for at in reverse 0..gone {
-    invariant standings.size == old standings.size and standings[gone] == (old standings)[gone]
+    // The amendments that are still to come are untouched.
     invariant every left in 0..at { standings[left] == (old standings)[left] }
+
+    // Those already passed can't be orphaned later, since their parents were passed before them.
     invariant every done in at..standings.size {
       not is_orphan(standings, agenda, done)
         and is_same_or_orphaned(old standings, standings, agenda, done, decision)

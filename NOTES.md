@@ -15,6 +15,26 @@
 1. An amendment is never put to a vote while an amendment to it is waiting.
 2. A proposal falls only for a stated, true reason that points to a recorded decision.
 3. Every amendment is listed exactly once, as pending, decided, withdrawn or fallen.
-4. The chamber is never asked to change words that it has already struck out.
+4. The chamber is never asked to change words that it has already changed, unless its rules let a wider
+   amendment replace the earlier one.
 5. A result that was announced is never lost or changed, and one that's refused changes nothing.
 6. The new reader gets the same entries from a sheet as the old one did.
+
+## Other rules
+- A sheet is refused whole if it repeats an id, names a missing parent, has a circle of parents, goes
+  beyond `max_degree`, misquotes a parent, or quotes two different words at one place. An amendment
+  that's out of order doesn't fall, since no decision would stand behind that.
+- An id has ASCII letters, digits and `. _ / -`, and begins with a letter or a digit. Ids and words
+  are case-sensitive. A number has up to nine digits. An entry may have no control characters.
+- A parent may be listed after its amendments. Ties in the voting order keep the sheet's order.
+- An insertion just before or after a struck passage is independent of it.
+- Two entries that get the same text by striking different spans are nested or competing, and not
+  identical.
+- An insertion that's amended down to nothing is still put, and counts as an insertion if adopted.
+- An adopted amendment stays listed as decided, whatever then happens to its parent.
+- Each line of the minutes has the question as it was put. Minutes are refused if the sheet now gives
+  another question, or if a rule about what falls has changed. `order` and `max_degree` may change.
+- Late amendments may be added to the sheet, and count once `vote` is started again. One may fall at
+  once by an earlier decision. One to a parent that's been voted on makes the minutes be refused, and
+  one to a proposal that fell only as identical makes that proposal pending again.
+- `vote` creates the minutes with the first result. `status` refuses minutes that don't exist.

@@ -1,4 +1,88 @@
 # Amendment Voting Sheet Reader
 
-Reads a chamber's amendment sheet, works out the voting order, and says which proposals fall away as
-results come in. SPEC.md has the brief, and NOTES.md the rules.
+Reads a chamber's amendment sheet, works out the voting order, and finds nested, identical and
+competing proposals. As a clerk enters results, it prints the next question and explains which
+amendments no longer need a vote. It replaces the reader in python/amendment_sheet.py, and calls that
+module to check that the two agree.
+
+## Running it
+Build it with `stet build`, which needs Python 3.11 or later and a C compiler. That writes tmp/main,
+and tmp/main.foreign, which has to stay beside it.
+
+    tmp/main compare example/sheet.txt
+    tmp/main order example/sheet.txt example/rules.txt
+    printf 'A2 adopted\nA1 adopted\n' | tmp/main vote example/sheet.txt example/rules.txt tmp/minutes.txt
+    tmp/main status example/sheet.txt example/rules.txt tmp/minutes.txt
+
+- `compare` reads the sheet with both readers and names each field that differs. It also checks that
+  the new reader understands what the Python module writes.
+- `order` lists the amendments in voting order, each with those that it overlaps.
+- `vote` takes results as they're typed, one to a line: an id, and `adopted`, `rejected` or
+  `withdrawn`. A vote has to be on the next question, but any pending amendment may be withdrawn.
+  Ctrl-D stops it, and running it again carries on. Several desks may share the minutes.
+- `status` lists every amendment as pending, decided, withdrawn or fallen.
+
+The `vote` above ends with:
+
+    A1 decided: adopted in decision 2
+    A3 fallen: it is identical to A1 as amended, which was adopted in decision 2
+    A4 fallen: it competes with A1, which was adopted in decision 2
+    Next question: A5: page 4, line 1, word 1 through page 4, line 6, word 9, strike "The Minister ... by order."
+
+The minutes are plain text. To take back the last result, delete its line. The exit code is 1 if a
+result was refused or the readers differ, and 2 for a bad file or command line.
+
+## The sheet
+Each line is an entry. In every file, blank lines and lines that begin with # are skipped.
+
+    A1 p3 l12 w4 strike "thirty days" insert "sixty days"
+    A2 to A1 p3 l12 w1 strike "sixty" insert "ninety"
+    A5 p4 l1 w1 thru p4 l6 w9 strike "The Minister ... by order."
+    A6 p4 l1 w2 after "Minister" insert "or an inspector"
+
+- `p3 l12 w4` is the page, the line and the number in that line of the first word quoted.
+- `to A1` names the parent. The page and line are then the parent's, and `w` counts the words that
+  the parent inserts, as the sheet has them.
+- `thru` gives a passage's last word, and its quote may be shortened. **A strike that runs past the
+  end of its line needs `thru`,** and `after` quotes words from one line only.
+- A word is whatever stands between spaces, with its punctuation. Inside quotes, `""` is a quote.
+
+## The rules
+An amendment to an amendment always comes before its parent. Among amendments to the same text, an
+adoption drops those that are *identical* to it, *nested* in the words that it strikes, or *competing*
+for some of those words. An amendment also falls if its parent falls or is withdrawn. The chamber
+supplies the rest, as in example/rules.txt:
+
+| Rule | Values | What it decides |
+|-|-|-|
+| `max_degree` | 1 or more | How deep amendments may go. 2 allows an amendment to an amendment. |
+| `order` | `wider_first`, `narrower_first`, `as_listed` | By where they start, by where they end, or as on the sheet. The first two put a passage before or after what's nested in it. |
+| `identical_to_rejected` | `falls`, `stands` | A proposal that the chamber has already rejected. |
+| `wider_than_adopted` | `falls`, `stands` | One that strikes a passage with an adopted amendment inside. If it stands and is adopted, it replaces that amendment. |
+| `rival_insertion` | `falls`, `stands` | Another insertion where one was adopted. If it stands and is adopted, it goes after the first. |
+
+Two proposals are identical if they affect the same words and insert the same words, as amended. One
+that has amendments pending isn't identical to anything yet.
+
+## How sure it is
+**Proved,** for any entries, rules and results:
+- No amendment is voted on while an amendment to it is pending, and none is decided twice.
+- Every fall points to a recorded decision, and its reason is true and allowed by the rules.
+- After an adoption, nothing that overlaps it stays pending, unless one of the two `stands` rules
+  for adoptions says so.
+- The voting order has each entry exactly once, under the parent that it names, and the list that
+  `status` prints has one line for each, with its id and where it stands.
+- There's a next question as long as anything is pending. Entering a result only adds to the
+  minutes' text, and one that's refused changes nothing.
+
+**Only tested:** reading the three files, the Python module and its agreement with the new reader,
+turning an entry's place into the words that it affects, the order among amendments to the same text,
+wording as amended, that an identical proposal does fall after a rejection or an insertion, the
+explanations' words, and saving through crashes and from two desks at once. Random sittings are
+compared with an independent model.
+
+**Checked on every run:** that the voting order puts each amendment before its parent, and that the
+minutes fit the sheet and the rules.
+
+With 20,000 amendments, `order` and `status` take about a second, and so do a thousand results. The
+time for `order` and `status` grows with the square of the sheet's size.

@@ -36,5 +36,5 @@
   another question, or if a rule about what falls has changed. `order` and `max_degree` may change.
 - Late amendments may be added to the sheet, and count once `vote` is started again. One may fall at
   once by an earlier decision. One to a parent that's been voted on makes the minutes be refused, and
-  one to a proposal that fell only as identical makes that proposal pending again.
+  one to a proposal that fell as identical to a rejected one makes that proposal pending again.
 - `vote` creates the minutes with the first result. `status` refuses minutes that don't exist.

@@ -74,3 +74,11 @@ test "minutes that don't fit the sheet or the rules are refused" {
   expect complaint("{saved}\nB adopted", sheet).starts_with("4: B isn't pending")
   expect complaint(saved.replace("falls", "stands"), sheet).starts_with("1: minutes kept under")
 }
+
+test "a late amendment revives a proposal that fell as identical to a rejected one" {
+  twins = "X p1 l1 w1 strike \"a\" insert \"x\"\nY p1 l1 w1 strike \"a\" insert \"x\""
+  var minutes = reopen("", twins)
+  expect minutes.enter("X rejected") == [0, 1]
+  revived = reopen(minutes.text, "{twins}\nY1 to Y p1 l1 w1 strike \"x\"")
+  expect revived.sitting.standings == [:decided(0), :pending, :pending]
+}

@@ -2,7 +2,7 @@
 
 ## Open questions
 - **What are the chamber's rules?** SPEC.md says that they're supplied, and gives none. So they're a
-  file of four settings, none of which has a default. A chamber with other kinds of rule, such as
+  file of five settings, none of which has a default. A chamber with other kinds of rule, such as
   "of two adopted rivals the last one wins", needs a new setting.
 - **What is the clerks' shorthand?** No sample was given, so README.md defines one. It has a word
   number beside the page and the line, since overlaps can't be found without it or the bill's text.

@@ -36,10 +36,12 @@ const pieces: List<Text> = [
   "\u{0}",
   "\u{c}",
   "\u{85}",
+  "\u{200b}",
   "\u{200f}",
   "\u{2028}",
   "\u{202e}",
   "\u{2069}",
+  "\u{3000}",
   "\u{feff}",
   " to A1",
   " thru p1 l1 w1",
@@ -73,6 +75,23 @@ test "the readers agree after several slips" (slips: [(u8, u8, u8); 3]) {
 test "the readers agree on any text, alone or as an entry's words" (text: Text) {
   expect_agreement(text)
   expect_agreement("A1 p1 l1 w1 strike \"{text}\"")
+}
+
+test "a no-break space is a word to both readers" {
+  line = "A1 p1 l1 w1 strike \"a\" insert \"\u{a0}\""
+  expect compare(line) == :agree(1)
+  expect shorthand.read_sheet(line)[0].inserted == "\u{a0}"
+}
+
+// A slip in a long quote leaves other words there, so it can't show what counts as an empty one.
+test "the readers agree on every quote of one or two pieces" {
+  set_time_limit(120s)
+  for first in pieces {
+    for second in pieces {
+      expect_agreement("A1 p1 l1 w1 strike \"{first}{second}\"")
+      expect_agreement("A1 p1 l1 w1 after \"a\" insert \"{first}{second}\"")
+    }
+  }
 }
 
 test "each field that differs is named" {

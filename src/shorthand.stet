@@ -79,7 +79,8 @@ fn read_words(edit scanner: Scanner) -> Text {
     words.push('"')
   }
 
-  if words.is_blank() { fail expected("words between the quotes") }
+  // Only a plain space separates words, so a no-break space is a word. `is_blank` would refuse it.
+  if words.trim().is_empty() { fail expected("words between the quotes") }
   words.trim()
 }
 

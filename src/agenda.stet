@@ -3,7 +3,7 @@ import ./entry { Entry, Place }
 import ./lines { Problem }
 import ./quotes
 import ./rules { Order, Rules }
-import ./span { Span }
+import ./span { Span, is_span_of }
 
 // `parent` is a position in the agenda.
 pub data Amendment { entry: Entry, span: Span, parent: Size? }
@@ -12,6 +12,14 @@ pub type Agenda { pub readonly amendments: List<Amendment> }
   // An amendment comes before the one that it amends.
   claim every at, amendment in @amendments {
     if amendment.parent is some(parent) { at < parent < @amendments.size }
+  }
+
+  // Its span is just the words that its entry names.
+  claim every amendment in @amendments { is_span_of(amendment.span, amendment.entry) }
+
+  // An id names one amendment.
+  claim every a, one in @amendments {
+    every b, other in @amendments { a == b or one.entry.id != other.entry.id }
   }
 
 pub fn Agenda.new(entries: [Entry], rules: Rules) -> Agenda {
@@ -29,7 +37,9 @@ pub fn Agenda.new(entries: [Entry], rules: Rules) -> Agenda {
   for at, entry in ordered {
     invariant amendments.size == at
     invariant every done, each in amendments {
-      each.entry == ordered[done] and names_parent(ordered, each)
+      each.entry == ordered[done]
+        and names_parent(ordered, each)
+        and is_span_of(each.span, each.entry)
     }
 
     parent = find_parent(entry, positions)
@@ -57,6 +67,10 @@ pub fn Agenda.find(self, id: Str) -> Size? { @amendments.find_where(each => each
 fn positions_by_id(entries: [Entry]) -> Map<Text, Size> {
   claim if succeeds {
     every id, at in result { at < entries.size and entries[at].id == id }
+  }
+
+  claim if succeeds {
+    every at, entry in entries { result.get(entry.id) == at }
   }
 
   var positions = Map<Text, Size>()

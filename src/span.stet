@@ -11,6 +11,16 @@ pub data Span { first: Point, last: Point } where first <= last
 pub type Overlap = apart | same | inside | around | crossing
 
 pub fn Span.of_entry(entry: Entry) -> Span {
+  claim fails == is_before(last_named(entry), first_named(entry))
+  claim if succeeds { is_span_of(result, entry) }
+
+  // A strike covers the words that the entry names, and no others. An insertion covers none.
+  claim if succeeds {
+    every word: Place {
+      covers(result, (word.page, word.line, 2 * word.word)) == strikes(entry, word)
+    }
+  }
+
   start = entry.start
   first = point(start)
   last_quoted = (first.0, first.1, 2 * (start.word + entry.affected.words().count() - 1))
@@ -24,9 +34,77 @@ pub fn Span.of_entry(entry: Entry) -> Span {
   }
 }
 
+// A page, a line and a word's number, which may be counted on past a Place's nine digits.
+spec data Word { page: Int, line: Int, number: Int }
+
+spec fn word_at(place: Place) -> Word {
+  Word { page: place.page, line: place.line, number: place.word }
+}
+
+spec fn is_before(a: Word, b: Word) -> Bool {
+  if a.page != b.page { return a.page < b.page }
+  if a.line != b.line { a.line < b.line } else { a.number < b.number }
+}
+
+spec fn first_named(entry: Entry) -> Word { word_at(entry.start) }
+
+// Without `thru`, the quote is complete, and all on one line.
+spec fn last_named(entry: Entry) -> Word {
+  if entry.thru is some(end) { return word_at(end) }
+  Word { ..first_named(entry), number: entry.start.word + entry.affected.word_list().size - 1 }
+}
+
+pub spec fn strikes(entry: Entry, place: Place) -> Bool {
+  entry.action == :strike
+    and not is_before(word_at(place), first_named(entry))
+    and not is_before(last_named(entry), word_at(place))
+}
+
+spec fn is_on(at: Point, word: Word) -> Bool {
+  at.0 == word.page and at.1 == word.line and at.2 == 2 * word.number
+}
+
+spec fn is_just_after(at: Point, word: Word) -> Bool {
+  at.0 == word.page and at.1 == word.line and at.2 == 2 * word.number + 1
+}
+
+pub spec fn is_span_of(span: Span, entry: Entry) -> Bool {
+  match entry.action {
+    :strike => is_on(span.first, first_named(entry)) and is_on(span.last, last_named(entry))
+    :after => span.first == span.last and is_just_after(span.last, last_named(entry))
+  }
+}
+
 fn point(place: Place) -> Point { (place.page, place.line, 2 * place.word) }
 
 pub fn Span.is_gap(self) -> Bool { @first.2 % 2 == 1 }
+
+// Sitting's claims speak of spans. This says what they mean for the entries on the sheet.
+pub proof fn spans_follow_the_sheet(a: Entry, a_span: Span, b: Entry, b_span: Span) {
+  require is_span_of(a_span, a), is_span_of(b_span, b)
+
+  claim a_span.is_gap() == (a.action == :after)
+
+  // Two strikes overlap exactly when there's a word that they both strike.
+  claim if a.action == :strike and b.action == :strike {
+    (a_span.overlap(b_span) != :apart) == any word: Place { strikes(a, word) and strikes(b, word) }
+  }
+
+  // Two insertions overlap exactly when they follow the same word.
+  claim if a.action == :after and b.action == :after {
+    a_span.overlap(b_span) == if last_named(a) == last_named(b) { :same } else { :apart }
+  }
+
+  // An insertion is inside a strike that takes the word before it and goes on, or else apart.
+  claim if a.action == :after and b.action == :strike {
+    is_inside =
+      not is_before(last_named(a), first_named(b)) and is_before(last_named(a), last_named(b))
+    a_span.overlap(b_span) == if is_inside { :inside } else { :apart }
+  }
+
+  prove if a.action == :strike { strikes(a, a.start) }
+  prove if b.action == :strike { strikes(b, b.start) }
+}
 
 // For a span within one line, the slice of that line's words that it strikes. A gap's is empty.
 pub fn Span.word_range(self) -> (Int, Int) { ((@first.2 - 1) / 2, @last.2 / 2) }

@@ -93,6 +93,61 @@ spec fn Sitting.has_no_stale_question(self) -> Bool {
   }
 }
 
+// True if the chamber has answered this very question, and the rules don't let it be asked again.
+spec fn Sitting.is_answered_by(self, at: Size, decision: Decision) -> Bool {
+  if decision.amendment >= @standings.size { return false }
+  own = @agenda.amendments[at]
+  other = @agenda.amendments[decision.amendment]
+  own.parent == other.parent
+    and own.span == other.span
+    and @wordings[at] == @wordings[decision.amendment]
+    and match decision.outcome {
+      :adopted => true
+      :rejected => @rules.identical_to_rejected == :falls
+      :withdrawn => false
+    }
+}
+
+spec fn Sitting.is_ready(self, at: Size) -> Bool {
+  @standings[at] == :pending and not @is_waiting(at)
+}
+
+spec fn Sitting.is_repeat(self, at: Size) -> Bool {
+  @is_ready(at) and any decision in @decisions { @is_answered_by(at, decision) }
+}
+
+// Nothing that's ready for a vote has been answered already, except perhaps `exempt`.
+spec fn Sitting.has_no_repeat(self, exempt: Size?) -> Bool {
+  every at in 0..@standings.size { exempt == at or not @is_repeat(at) }
+}
+
+// The harm, seen from the minutes: a vote on a question that was answered, or on changed words.
+spec fn Sitting.has_no_needless_vote(self) -> Bool {
+  every number, vote in @decisions {
+    every earlier in 0..number {
+      vote.outcome == :withdrawn
+        or (not @is_answered_by(vote.amendment, @decisions[earlier])
+          and can_follow(@agenda, @rules, vote.amendment, @decisions[earlier]))
+    }
+  }
+}
+
+// Everything that should fall has fallen, and always did so before it came to a vote.
+pub spec fn Sitting.is_in_order(self) -> Bool {
+  @has_no_stale_question() and @has_no_repeat(none) and @has_no_needless_vote()
+}
+
+// Among what's still pending, only `exempt` can have lost its last pending amendment.
+spec fn keeps_waiting(before: Sitting, after: Sitting, exempt: Size?) -> Bool {
+  every child, amendment in before.agenda.amendments {
+    if amendment.parent is some(parent)
+        and exempt != parent
+        and after.standings[parent] == :pending {
+      after.standings[child] == before.standings[child]
+    }
+  }
+}
+
 spec fn keeps_settled(before: [Standing], after: [Standing]) -> Bool {
   before.size == after.size and every at, was in before { was == :pending or after[at] == was }
 }
@@ -102,6 +157,7 @@ spec fn only_drops(before: Sitting, after: Sitting) -> Bool {
   after.agenda == before.agenda
     and after.rules == before.rules
     and after.decisions == before.decisions
+    and after.wordings == before.wordings
     and keeps_settled(before.standings, after.standings)
 }
 

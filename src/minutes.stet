@@ -7,12 +7,16 @@ import ./rules { Rules }
 import ./sitting { Outcome, Sitting }
 
 pub type Minutes { pub readonly sitting: Sitting, pub readonly text: Text }
+  // However the results came in, no needless question has been put, and none is waiting to be.
+  claim @sitting.is_in_order()
 
 // Fails if the results were recorded under other rules, or for other questions than the sheet's.
 // They needn't be in today's voting order, since amendments may have been added to the sheet since.
 pub fn Minutes.read(agenda: Agenda, rules: Rules, text: Str) -> Minutes {
   var sitting = Sitting.new(agenda, rules), has_heading = false
   lines.each_line(text, line => {
+    invariant sitting.is_in_order()
+
     if has_heading {
       replay(edit sitting, line)
     } else if line != heading(rules) {

@@ -1,5 +1,5 @@
 // Where each amendment stands, as results are recorded.
-part guarantees
+part guarantees, lemmas
 
 import ./agenda { Agenda }
 import ./relation { Relation }
@@ -46,6 +46,7 @@ pub type Sitting {
 pub fn Sitting.new(take agenda: Agenda, rules: Rules) -> Sitting {
   claim result.agenda == old agenda and result.rules == rules and result.decisions.is_empty()
   claim result.standings.all(standing => standing == :pending)
+  claim result.is_in_order()
 
   standings = List.filled(agenda.amendments.size, Standing.pending)
   wordings = agenda.amendments.map(each => each.entry.inserted)
@@ -77,13 +78,24 @@ pub fn Sitting.record(edit self, at: Size, outcome: Outcome) {
   // Nothing stays pending whose words an adopted amendment has changed, unless a rule says so.
   claim if (old self).has_no_stale_question() { @has_no_stale_question() }
 
+  // A proposal that has become identical to one already answered falls, so none is put twice.
+  claim if (old self).is_in_order() { @is_in_order() }
+
   if @standings[at] != :pending { fail Refusal.not_pending }
   if outcome != :withdrawn and @pending_child(at) is some(child) { fail Refusal.waits_for(child) }
 
   decision = @decisions.size
   @close(at, outcome)
+  spec closed = self
   @drop_overtaken(decision)
+  prove if (old self).is_in_order() { @has_no_repeat(@parent(at)) } by {
+    only_the_parent_can_repeat(old self, closed, self, @decisions[decision])
+  }
+
   @reconsider_ancestors(at)
+  prove if (old self).is_in_order() { @has_no_needless_vote() } by {
+    the_vote_was_needed(old self, self, @decisions[decision])
+  }
 }
 
 pub fn Sitting.id(self, at: Size) -> Str { @agenda.amendments[at].entry.id }
@@ -107,6 +119,10 @@ fn Sitting.close(edit self, at: Size, outcome: Outcome) {
   claim @decisions == old @decisions + [Decision { amendment: at, outcome }]
   claim @agenda == old @agenda and @rules == old @rules
   claim keeps_settled(old @standings, @standings)
+  claim keeps_waiting(old self, self, @parent(at))
+  claim every other in 0..@wordings.size {
+    @wordings[other] == (old @wordings)[other] or (outcome == :adopted and @parent(at) == other)
+  }
 
   decision = @decisions.size
   @decisions.push(Decision { amendment: at, outcome })
@@ -136,8 +152,17 @@ fn Sitting.drop_overtaken(edit self, decision: Size) {
     if standing == :pending { can_follow(@agenda, @rules, at, @decisions[decision]) }
   }
 
+  claim keeps_waiting(old self, self, @parent(@decisions[decision].amendment))
+  claim every at in 0..@standings.size {
+    not (@is_ready(at) and @is_answered_by(at, @decisions[decision]))
+  }
+
   for at in 0..@standings.size {
     invariant only_drops(old self, self)
+    invariant keeps_waiting(old self, self, @parent(@decisions[decision].amendment))
+    invariant every done in 0..at {
+      not (@is_ready(done) and @is_answered_by(done, @decisions[decision]))
+    }
 
     @drop_if_overtaken(at, decision)
   }
@@ -146,13 +171,32 @@ fn Sitting.drop_overtaken(edit self, decision: Size) {
 // Once the last amendment to a proposal is out of the way, the proposal's wording is final, and may
 // turn out to be one that the chamber has already voted on.
 fn Sitting.reconsider_ancestors(edit self, at: Size) {
+  require at < @standings.size
   claim only_drops(old self, self)
+  claim if (old self).has_no_repeat(@parent(at)) { @has_no_repeat(none) }
 
   var current = at
   while @parent(current) is some(parent) {
-    for decision in 0..@decisions.size { @drop_if_overtaken(parent, decision) }
+    invariant current < @standings.size and only_drops(old self, self)
+    invariant if (old self).has_no_repeat(@parent(at)) { @has_no_repeat(@parent(current)) }
 
+    @reconsider(parent)
     current = parent
+  }
+}
+
+fn Sitting.reconsider(edit self, at: Size) {
+  require at < @standings.size
+  claim only_drops(old self, self)
+  claim if (old self).has_no_repeat(at) { @has_no_repeat(@parent(at)) }
+
+  for decision in 0..@decisions.size {
+    invariant only_drops(old self, self) and keeps_waiting(old self, self, @parent(at))
+    invariant every done in 0..decision {
+      not (@is_ready(at) and @is_answered_by(at, @decisions[done]))
+    }
+
+    @drop_if_overtaken(at, decision)
   }
 }
 
@@ -160,6 +204,9 @@ fn Sitting.drop_if_overtaken(edit self, at: Size, decision: Size) {
   require at < @standings.size and decision < @decisions.size
   claim only_drops(old self, self)
   claim if @standings[at] == :pending { can_follow(@agenda, @rules, at, @decisions[decision]) }
+  claim not (@is_ready(at) and @is_answered_by(at, @decisions[decision]))
+  claim keeps_waiting(old self, self, @parent(at))
+  claim if @parent(at) != @parent(@decisions[decision].amendment) { self == old self }
 
   if @standings[at] != :pending { return }
   relation = @overtaken_by(at, @decisions[decision]) else return
@@ -172,6 +219,7 @@ fn Sitting.overtaken_by(self, at: Size, decision: Decision) -> Relation? {
   require at < @standings.size and decision.amendment < @standings.size
   claim if result is some(relation) { @is_true_reason(at, relation, decision) }
   claim if result is none { can_follow(@agenda, @rules, at, decision) }
+  claim if @is_answered_by(at, decision) and not @is_waiting(at) { result == :identical }
 
   own = @agenda.amendments[at]
   other = @agenda.amendments[decision.amendment]

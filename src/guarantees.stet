@@ -66,7 +66,7 @@ spec fn Sitting.is_true_reason(self, at: Size, relation: Relation, decision: Dec
 spec fn meet(a: Span, b: Span) -> Bool { covers(a, b.first) or covers(b, a.first) }
 spec fn share_a_gap(a: Span, b: Span) -> Bool { a == b and a.is_gap() }
 
-spec fn encloses(outer: Span, inner: Span) -> Bool {
+pub spec fn encloses(outer: Span, inner: Span) -> Bool {
   outer != inner and covers(outer, inner.first) and covers(outer, inner.last)
 }
 

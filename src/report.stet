@@ -1,8 +1,10 @@
 // Words what the clerk sees.
+part explanations
+
 import ./agenda { Agenda }
 import ./entry { Entry, Place }
 import ./relation { Relation }
-import ./sitting { Reason, Sitting }
+import ./sitting { Decision, Reason, Sitting, encloses }
 
 // Lists the amendments in voting order, each with those that it overlaps as the sheet has them.
 pub fn voting_order(agenda: Agenda) -> List<Text> {
@@ -64,6 +66,17 @@ pub fn question(sitting: Sitting, at: Size) -> Text {
 }
 
 pub fn next_question(sitting: Sitting) -> Text {
+  claim if sitting.next_question() is some(at) {
+    result
+      == "Next question: "
+        + id_of(sitting, at)
+        + if_amended(sitting, at, " as amended")
+        + ": "
+        + question(sitting, at)
+  } else {
+    result == "No question remains."
+  }
+
   at = sitting.next_question() else return "No question remains."
   note = if is_amended(sitting, at) { " as amended" } else { "" }
   "Next question: {sitting.id(at)}{note}: {question(sitting, at)}"
@@ -79,16 +92,6 @@ pub fn status(sitting: Sitting) -> List<Text> {
   claim every at, line in result { lists(line, sitting, at) }
 
   List.filled_by(sitting.standings.size, at => status_line(sitting, at))
-}
-
-spec fn lists(line: Text, sitting: Sitting, at: Size) -> Bool {
-  id = sitting.agenda.amendments[at].entry.id
-  match sitting.standings[at] {
-    :pending => line.starts_with("{id} pending: ")
-    :decided(_) => line.starts_with("{id} decided: ")
-    :withdrawn(_) => line.starts_with("{id} withdrawn: ")
-    :fallen(_, _) => line.starts_with("{id} fallen: ")
-  }
 }
 
 pub fn status_line(sitting: Sitting, at: Size) -> Text {

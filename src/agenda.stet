@@ -1,5 +1,5 @@
 // A sheet's amendments, checked against each other and put in voting order.
-import ./entry { Entry, Place }
+import ./entry { Entry, Place, is_well_formed }
 import ./lines { Problem }
 import ./quotes
 import ./rules { Order, Rules }
@@ -17,12 +17,16 @@ pub type Agenda { pub readonly amendments: List<Amendment> }
   // Its span is just the words that its entry names.
   claim every amendment in @amendments { is_span_of(amendment.span, amendment.entry) }
 
+  claim every amendment in @amendments { is_well_formed(amendment.entry) }
+
   // An id names one amendment.
   claim every a, one in @amendments {
     every b, other in @amendments { a == b or one.entry.id != other.entry.id }
   }
 
 pub fn Agenda.new(entries: [Entry], rules: Rules) -> Agenda {
+  proved require every entry in entries { is_well_formed(entry) }
+
   // The agenda has each of the sheet's entries exactly once, with the parent that the sheet names.
   claim if succeeds { is_permutation(result.entries(), entries) }
 

@@ -1,4 +1,5 @@
 // One line of a sheet, as the clerk wrote it. Both readers produce these.
+import ./lines { is_tidy }
 
 pub type Number = Int where 1 <= it <= 999_999_999  // The shorthand has up to nine digits.
 
@@ -19,4 +20,16 @@ pub data Entry {
   action: Action,
   affected: Text,
   inserted: Text,  // empty if the entry only strikes
+}
+
+// What the minutes need of an entry, to write it on one line and find it again by its id.
+pub spec fn is_well_formed(entry: Entry) -> Bool {
+  is_id(entry.id)
+    and (entry.parent is none or (entry.parent is some(parent) and is_id(parent)))
+    and is_tidy(entry.affected)
+    and is_tidy(entry.inserted)
+}
+
+pub spec fn is_id(text: [u8]) -> Bool {
+  text.size > 0 and every byte in text { byte > ' ' and byte is not ':' | '#' }
 }

@@ -2,7 +2,8 @@
 part explanations
 
 import ./agenda { Agenda }
-import ./entry { Entry, Place }
+import ./entry { Entry, Place, is_well_formed }
+import ./lines { is_tidy }
 import ./relation { Relation }
 import ./sitting { Decision, Reason, Sitting, encloses }
 
@@ -32,6 +33,8 @@ fn related(agenda: Agenda, at: Size) -> Map<Relation, List<Text>> {
 
 // What the amendment would do, if it inserts `wording`.
 pub fn motion(entry: Entry, wording: Str) -> Text {
+  claim if is_well_formed(entry) and is_tidy(wording) { is_tidy(result) and result.size > 0 }
+
   start = entry.start
   from = if entry.parent is some(parent) {
     "in {parent}, word {start.word}"
@@ -62,6 +65,8 @@ fn spelled(place: Place) -> Text { "page {place.page}, line {place.line}, word {
 
 // The motion as it now stands, with whatever amendments to it were adopted.
 pub fn question(sitting: Sitting, at: Size) -> Text {
+  claim is_tidy(result) and result.size > 0
+
   motion(sitting.agenda.amendments[at].entry, sitting.wordings[at])
 }
 

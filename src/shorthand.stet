@@ -1,8 +1,8 @@
 // Reads the clerks' shorthand. This replaces `read_sheet` in python/amendment_sheet.py, and has to
 // accept exactly the same sheets.
 import scan { Scanner }
-import ./entry { Action, Entry, Number, Place }
-import ./lines { Problem }
+import ./entry { Action, Entry, Number, Place, is_id, is_well_formed }
+import ./lines { Problem, is_tidy }
 
 const letters_and_digits = ascii_set_where(c => c is 'a'..='z' | 'A'..='Z' | '0'..='9')
 const id_bytes = ascii_set_where(c => letters_and_digits.has(c) or c is '.' | '_' | '/' | '-')
@@ -10,12 +10,18 @@ const digits = ascii_set("0123456789")
 
 // Returns the entries in the sheet's order, or fails at the first bad line.
 pub fn read_sheet(text: Str) -> List<Entry> {
+  claim if succeeds {
+    every entry in result { is_well_formed(entry) }
+  }
+
   var entries = List<Entry>()
   lines.each_line(text, line => entries.push(read_entry(line)))
   entries
 }
 
 fn read_entry(line: Str) -> Entry {
+  claim if succeeds { is_well_formed(result) }
+
   if line.char_list().any(c => is_unprintable(c)) {
     fail Problem { message: "the line has a control character" }
   }
@@ -44,6 +50,8 @@ fn is_unprintable(c: Char) -> Bool {
 }
 
 fn read_id(edit scanner: Scanner) -> Text {
+  claim if succeeds { is_id(result) }
+
   id = scanner.eat_while(id_bytes)
   if id.is_empty() or not letters_and_digits.has(id[0]) { fail expected("an id, such as A1") }
   id
@@ -70,6 +78,8 @@ fn read_action(edit scanner: Scanner) -> Action {
 }
 
 fn read_words(edit scanner: Scanner) -> Text {
+  claim if succeeds { is_tidy(result) }
+
   if not scanner.eat("\"") { fail expected("words in quotes") }
   var words = ""
   loop {
@@ -81,7 +91,7 @@ fn read_words(edit scanner: Scanner) -> Text {
 
   // Only a plain space separates words, so a no-break space is a word. `is_blank` would refuse it.
   if words.trim().is_empty() { fail expected("words between the quotes") }
-  words.trim()
+  lines.spaced(words.words().list())
 }
 
 fn expected(what: Str) -> Problem { Problem { message: "expected {what}" } }

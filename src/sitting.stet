@@ -2,6 +2,7 @@
 part guarantees, lemmas
 
 import ./agenda { Agenda }
+import ./lines { is_tidy }
 import ./relation { Relation }
 import ./rules { Rules }
 import ./span { Span, covers }
@@ -33,6 +34,9 @@ pub type Sitting {
 }
   // Each amendment has exactly one standing.
   claim @standings.size == @agenda.amendments.size and @wordings.size == @standings.size
+
+  // However it's amended, a wording fits on one line of the minutes.
+  claim every words in @wordings { is_tidy(words) }
 
   // An amendment to an amendment is settled before its parent's vote, and never outlasts it.
   claim every at in 0..@standings.size { @has_its_place(at) }
@@ -134,6 +138,9 @@ fn Sitting.close(edit self, at: Size, outcome: Outcome) {
 }
 
 fn as_amended(agenda: Agenda, decisions: [Decision], wordings: [Text], at: Size) -> Text {
+  proved require every words in wordings { is_tidy(words) }
+  claim is_tidy(result)
+
   var changes = List<Change>()
   for decision in decisions {
     child = agenda.amendments[decision.amendment]

@@ -1,20 +1,42 @@
+part line_lemmas
+
 // Something that the clerk has to correct, in a file or at the prompt.
 pub data Problem { message: Text }
 
 // A problem on one line of a file.
 pub data BadLine { line_number: Int, message: Text }
 
-// Calls `handle` with each line that isn't blank or a comment. Runs of spaces and tabs become one
-// space, and the ends are trimmed.
+pub data Line { number: Int, text: Text }
+
+// The lines that aren't blank or a comment. Runs of spaces and tabs become one space, and the ends
+// are trimmed.
+pub fn numbered(text: Str) -> List<Line> {
+  claim result.map(line => line.text) == kept_lines(text)
+
+  written = text.lines()
+  var found = List<Line>()
+  for index, each in written {
+    invariant found.map(line => line.text) == kept(written[..index])
+
+    line = tidy(each)
+    if not is_skipped(line) { found.push(Line { number: index + 1, text: line }) }
+  }
+
+  proof lines_are_kept(text, written)
+  found
+}
+
+pub fn Line.blame(self, problem: Problem) -> BadLine {
+  BadLine { line_number: @number, message: problem.message }
+}
+
 pub fn each_line(text: Str, handle: fn(Str) fails Problem) {
-  for index, written in text.lines() {
-    line = tidy(written)
-    if is_skipped(line) { continue }
-    handle(line) catch e { fail BadLine { line_number: index + 1, message: e.message } }
+  for line in numbered(text) {
+    handle(line.text) catch e { fail line.blame(e) }
   }
 }
 
-// Words with one space between them, as `each_line` would give them back.
+// Words with one space between them, as `numbered` would give them back.
 pub spec fn is_tidy(text: [u8]) -> Bool {
   every at, byte in text {
     byte is not '\t' | '\n' | '\r'
@@ -26,32 +48,15 @@ pub spec fn tidied(line: [u8]) -> [u8] {
   line.replace("\t", " ").parts(' ').filter(part => part.size > 0).join(" ")
 }
 
-pub proof fn tidy_text_is_kept(text: [u8]) {
-  require is_tidy(text)
-  claim tidied(text) == text
-
-  if text.size > 0 {
-    prove text.replace("\t", " ") == text
-    no_part_is_empty(text)
-    prove text.parts(' ').filter(part => part.size > 0) == text.parts(' ')
-    parts_rejoin(text, text.parts(' '), " ")
-  }
+// What `numbered` keeps, given the lines as they're written.
+pub spec fn kept(written: [[u8]]) -> [[u8]] {
+  written.map(line => tidied(line)).filter(line => line.size > 0 and line[0] != '#')
 }
 
-proof fn no_part_is_empty(text: [u8]) {
-  require is_tidy(text), text.size > 0
-  decreases text.size
-  claim every part in text.parts(' ') { part.size > 0 }
+pub spec fn kept_lines(text: [u8]) -> [[u8]] { kept(unmarked(text).line_list()) }
 
-  end = text.find_or_end(' ')
-  if end < text.size { no_part_is_empty(text[end + 1..]) }
-}
-
-pub proof fn joining_is_tidy(parts: [[u8]]) {
-  require every part in parts { part.size > 0 and is_tidy(part) }
-  claim is_tidy(parts.join(" ")) and (parts.size == 0 or parts.join(" ").size > 0)
-
-  if parts.size > 1 { joining_is_tidy(parts[..parts.size - 1]) }
+spec fn unmarked(text: [u8]) -> [u8] {
+  if text.starts_with("\u{feff}") { text[3..] } else { text }
 }
 
 // Joins the parts that aren't empty, with a space between them.

@@ -1,7 +1,9 @@
 // The saved record of a sitting: the rules that decide what falls, and then a line for each result.
 // Everything else is worked out again from those lines.
+part reading_back
+
 import ./agenda { Agenda }
-import ./lines { Problem }
+import ./lines { Problem, is_tidy, kept_lines }
 import ./report
 import ./rules { Rules }
 import ./sitting { Outcome, Sitting }
@@ -10,26 +12,39 @@ pub type Minutes { pub readonly sitting: Sitting, pub readonly text: Text }
   // However the results came in, no needless question has been put, and none is waiting to be.
   claim @sitting.is_in_order()
 
+  // The text holds the whole sitting.
+  claim sitting_from(@sitting.agenda, @sitting.rules, kept_lines(@text)) == @sitting
+
 // Fails if the results were recorded under other rules, or for other questions than the sheet's.
 // They needn't be in today's voting order, since amendments may have been added to the sheet since.
 pub fn Minutes.read(agenda: Agenda, rules: Rules, text: Str) -> Minutes {
-  var sitting = Sitting.new(agenda, rules), has_heading = false
-  lines.each_line(text, line => {
-    invariant sitting.is_in_order()
+  claim succeeds == (sitting_from(agenda, rules, kept_lines(text)) is not none)
+  claim if succeeds {
+    result.text == text and result.sitting.agenda == agenda and result.sitting.rules == rules
+  }
 
-    if has_heading {
-      replay(edit sitting, line)
-    } else if line != heading(rules) {
-      fail Problem { message: "minutes kept under these rules begin with `{heading(rules)}`" }
+  var sitting = Sitting.new(agenda, rules)
+  for at, line in lines.numbered(text) {
+    invariant sitting.is_in_order() and sitting.agenda == agenda and sitting.rules == rules
+    invariant sitting_from(agenda, rules, kept_lines(text)[..at]) == sitting
+
+    prove kept_lines(text)[at] == line.text
+    prove kept_lines(text)[..at + 1][..at] == kept_lines(text)[..at]
+    proof a_bad_line_spoils_all(agenda, rules, kept_lines(text), at + 1)
+    if at > 0 {
+      replay(edit sitting, line.text) catch e { fail line.blame(e) }
+    } else if line.text != heading(rules) {
+      message = "minutes kept under these rules begin with `{heading(rules)}`"
+      fail line.blame(Problem { message })
     }
-
-    has_heading = true
-  })
+  }
 
   Minutes { sitting, text }
 }
 
 fn heading(rules: Rules) -> Text {
+  claim is_tidy(result) and result.starts_with("rules")
+
   "rules: identical_to_rejected {rules.identical_to_rejected.name}, "
     + "wider_than_adopted {rules.wider_than_adopted.name}, "
     + "rival_insertion {rules.rival_insertion.name}"
@@ -37,10 +52,27 @@ fn heading(rules: Rules) -> Text {
 
 // Saved minutes are compared with this line, so changing its words would make them unreadable.
 fn minute(sitting: Sitting, at: Size, outcome: Outcome) -> Text {
+  require at < sitting.standings.size
+  claim is_tidy(result) and result.size > 0 and result[0] != '#'
+  claim result_in(sitting.agenda, result.bytes.cut(':').0) == (at, outcome)
+
+  proof a_result_reads_back(
+    sitting.agenda,
+    at,
+    outcome,
+    outcome.name,
+    " " + report.question(sitting, at),
+  )
   "{sitting.id(at)} {outcome.name}: {report.question(sitting, at)}"
 }
 
 fn replay(edit sitting: Sitting, line: Str) {
+  claim if succeeds {
+    after_line(old sitting, line) == sitting
+  } else {
+    after_line(old sitting, line) is none
+  }
+
   (at, outcome) = read_result(sitting, line.cut(':').0)
   expected = minute(sitting, at, outcome)
   record(edit sitting, at, outcome)
@@ -64,9 +96,18 @@ pub fn Minutes.enter(edit self, typed: Str) -> List<Size> {
   }
 
   before = @sitting.standings
+  spec (was, kept) = (@sitting, kept_lines(@text))
   line = minute(@sitting, at, outcome)
   record(edit @sitting, at, outcome)
-  @text += "{preamble(@text, @sitting.rules)}{line}\n"
+  prove after_line(was, line) == @sitting
+  proof every_line_is_tidy(was.agenda, was.rules, kept)
+  added = preamble(@text, @sitting.rules)
+  spec headed = @text + added
+  proof lines.a_line_is_added(headed, line)
+  @text += "{added}{line}\n"
+  prove @text == headed + line + "\n"
+  prove sitting_from(was.agenda, was.rules, kept_lines(headed)) == was
+  prove kept_lines(@text)[..kept_lines(@text).size - 1] == kept_lines(headed)
 
   var changed: List<Size> = [at]
   for other, standing in @sitting.standings {
@@ -78,12 +119,33 @@ pub fn Minutes.enter(edit self, typed: Str) -> List<Size> {
 
 // What has to be added before the next result. The file may be new, or edited by hand.
 fn preamble(text: Str, rules: Rules) -> Text {
+  proved require every line in kept_lines(text) { is_tidy(line) }
+  claim (text + result).size > 0 and lines.is_ended(text + result)
+  claim if kept_lines(text).size > 0 {
+    kept_lines(text + result) == kept_lines(text)
+  } else {
+    kept_lines(text + result) == [heading(rules)]
+  }
+
   line_end = if text.is_empty() or text.ends_with("\n") { "" } else { "\n" }
   has_heading = text.lines().any(line => not lines.is_skipped(lines.tidy(line)))
+  proof lines.lines_are_kept(text, text.lines())
+  prove has_heading == (kept_lines(text).size > 0)
+  prove kept_lines(text + line_end) == kept_lines(text) by {
+    if not lines.is_ended(text) { lines.ending_the_last_line(text) }
+  }
+
+  proof lines.a_line_is_added(text + line_end, heading(rules))
   if has_heading { line_end } else { "{line_end}{heading(rules)}\n" }
 }
 
 fn read_result(sitting: Sitting, text: Str) -> (Size, Outcome) {
+  claim if succeeds {
+    result_in(sitting.agenda, text) == result
+  } else {
+    result_in(sitting.agenda, text) is none
+  }
+
   (id, word) = text.cut(' ')
   outcome = Outcome.from_name(word else "")
     else fail Problem { message: "expected an id, and then adopted, rejected or withdrawn" }
@@ -93,6 +155,12 @@ fn read_result(sitting: Sitting, text: Str) -> (Size, Outcome) {
 }
 
 fn record(edit sitting: Sitting, at: Size, outcome: Outcome) {
+  claim if succeeds {
+    recorded(old sitting, at, outcome) == sitting
+  } else {
+    recorded(old sitting, at, outcome) is none
+  }
+
   sitting.record(at, outcome) catch refusal {
     id = sitting.id(at)
     fail Problem {

@@ -31,6 +31,13 @@ test "results are written down, and read back to the same sitting" {
   expect reopen(minutes.text) == minutes
 }
 
+test "whatever a file was left ending in, the next result reads back" {
+  start = each("", "\u{feff}", "\u{feff}# Tuesday\n", "{saved}\r\n", "{saved} \t", "{saved}\n")
+  var minutes = reopen(start + each("", " ", "\n\t", "\n# Lunch\r"))
+  _ = minutes.enter("C withdrawn")
+  expect reads_back(minutes)
+}
+
 test "a result gets its own line, even if the file lacks its last line ending" {
   var minutes = reopen(saved)
   _ = minutes.enter("C withdrawn")

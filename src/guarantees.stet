@@ -148,7 +148,7 @@ spec fn keeps_waiting(before: Sitting, after: Sitting, exempt: Size?) -> Bool {
   }
 }
 
-spec fn keeps_settled(before: [Standing], after: [Standing]) -> Bool {
+pub spec fn keeps_settled(before: [Standing], after: [Standing]) -> Bool {
   before.size == after.size and every at, was in before { was == :pending or after[at] == was }
 }
 

@@ -6,7 +6,7 @@ import ./agenda { Agenda }
 import ./lines { Problem, is_tidy, kept_lines }
 import ./report
 import ./rules { Rules }
-import ./sitting { Outcome, Sitting }
+import ./sitting { Decision, Outcome, Sitting, keeps_settled }
 
 pub type Minutes { pub readonly sitting: Sitting, pub readonly text: Text }
   // However the results came in, no needless question has been put, and none is waiting to be.
@@ -86,6 +86,9 @@ pub fn Minutes.enter(edit self, typed: Str) -> List<Size> {
   // A result only adds to the minutes, and one that's refused leaves them alone.
   claim @text.starts_with(old @text)
   claim if fails { self == old self }
+  claim succeeds == is_acceptable(old @sitting, typed)
+  claim if succeeds { takes_result(old @sitting, typed, @sitting) }
+  claim if succeeds { is_news(result, old @sitting, @sitting) }
 
   (at, outcome) = read_result(@sitting, typed)
 
@@ -111,10 +114,51 @@ pub fn Minutes.enter(edit self, typed: Str) -> List<Size> {
 
   var changed: List<Size> = [at]
   for other, standing in @sitting.standings {
+    invariant changed.size > 0 and changed[0] == at
+    invariant every each in changed { each < before.size and (each == at or each < other) }
+    invariant every each in 0..before.size {
+      changed.count_of(each)
+        == if each == at or (each < other and @sitting.standings[each] != before[each]) {
+          1
+        } else {
+          0
+        }
+    }
+
     if other != at and standing != before[other] { changed.push(other) }
   }
 
   changed
+}
+
+// A vote on the next question, or the withdrawal of anything that's pending.
+spec fn is_acceptable(sitting: Sitting, typed: [u8]) -> Bool {
+  (at, outcome) = result_in(sitting.agenda, typed) else return false
+  if outcome == :withdrawn {
+    sitting.standings[at] == :pending
+  } else {
+    sitting.next_question() == at
+  }
+}
+
+// Just the result that was typed is added, and whatever was settled stays as it was.
+pub spec fn takes_result(before: Sitting, typed: [u8], after: Sitting) -> Bool {
+  (at, outcome) = result_in(before.agenda, typed) else return false
+  after.agenda == before.agenda
+    and after.rules == before.rules
+    and after.decisions == before.decisions + [Decision { amendment: at, outcome }]
+    and keeps_settled(before.standings, after.standings)
+}
+
+// The amendment that was decided last, and then each other one that has changed, once.
+pub spec fn is_news(changed: [Size], before: Sitting, after: Sitting) -> Bool {
+  before.standings.size == after.standings.size
+    and changed.size > 0
+    and after.decisions.last()?.amendment == changed[0]
+    and (every at in changed { at < after.standings.size })
+    and every at, standing in after.standings {
+      changed.count_of(at) == if standing == before.standings[at] { 0 } else { 1 }
+    }
 }
 
 // What has to be added before the next result. The file may be new, or edited by hand.

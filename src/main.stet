@@ -5,7 +5,7 @@ import system
 import ./agenda { Agenda }
 import ./comparison
 import ./lines { BadLine, Problem }
-import ./minutes { Minutes }
+import ./minutes { Minutes, was_entered }
 import ./report
 import ./rules { Rules, read_rules }
 import ./shorthand
@@ -20,6 +20,9 @@ type Command =
   | compare(sheet: cli.File)  // compare the old reader's fields with the new one's
 
 Options is cli.Cli { command as "COMMAND" }
+
+// Only a result changes a file, and the limits in package.stet say which one.
+claim never uses files except [files.read, announce_result]
 
 // Puts the file's name on any mistake that `parse` finds in it.
 fn in_file<T: Owned>(file: cli.File, parse: fn() -> T fails BadLine | Problem) -> T {
@@ -40,7 +43,13 @@ fn load_agenda(sheet: cli.File, rules: Rules) -> Agenda {
   load(sheet, text => Agenda.new(shorthand.read_sheet(text), rules))
 }
 
-fn print_lines(texts: [Text]) { io.write_stdout(texts.map(text => "{text}\n").join("")) }
+spec fn printout(texts: [Text]) -> [u8] { texts.flat_map(text => text.bytes + "\n") }
+
+fn print_lines(texts: [Text]) {
+  claim if succeeds { io.printed() == printout(texts) }
+
+  io.write_stdout(texts.map(text => "{text}\n").join(""))
+}
 
 fn compare(sheet: cli.File) -> u8 {
   match load(sheet, text => comparison.compare(text)) {
@@ -61,6 +70,12 @@ fn order(sheet: cli.File, rules: cli.File) -> u8 {
 }
 
 fn status(sheet: cli.File, rules_file: cli.File, file: cli.File) -> u8 {
+  claim if succeeds {
+    any Minutes.read(_, _, _) returned found {
+      io.printed() == printout(report.status(found.sitting) + [report.next_question(found.sitting)])
+    }
+  }
+
   rules = load(rules_file, read_rules)
   agenda = load_agenda(sheet, rules)
   sitting = load(file, text => Minutes.read(agenda, rules, text)).sitting
@@ -83,34 +98,56 @@ fn vote(sheet: cli.File, rules_file: cli.File, file: cli.File) -> u8 {
   io.each_stdin_line(line => {
     typed = lines.tidy(line.utf8_lossy())
     if lines.is_skipped(typed) { return }
-    news = save_result(edit minutes, file, typed) catch Refused(refused) {
+    announce_result(edit minutes, file, typed) catch Refused(refused) {
       complain("not recorded: {refused.message}")
       exit_code = 1
-      []
+      print_lines([report.next_question(minutes.sitting)])
     }
-
-    print_lines(news + [report.next_question(minutes.sitting)])
   })
 
   exit_code
 }
 
-// Returns what to announce, once the result is safely on disk. Desks that share the file take
-// turns, and each first catches up with what the others have recorded.
-fn save_result(edit minutes: Minutes, file: cli.File, typed: Str) -> List<Text> {
+fn announce_result(edit minutes: Minutes, file: cli.File, typed: Str) {
+  // Nothing is announced until it's safely on disk.
+  claim before io.write_stdout(_) { io.update returned _ }
+
+  // It prints the line of each amendment that the result settled, and then the next question.
+  claim if succeeds {
+    last add_result(_, _, saved, said) returned changed
+      and said == typed
+      and was_entered(saved, typed, changed, minutes.sitting)
+      and io.printed() == printout(report.news(minutes.sitting, changed))
+  }
+
   var changed = List<Size>()
   io.update(file.path(), saved => {
-    text = (saved else []).utf8() else fail io.error(file.path(), :not_utf8)
-    if text != minutes.text {
-      sitting = minutes.sitting
-      minutes = in_file(file, () => Minutes.read(sitting.agenda, sitting.rules, text))
+    claim if succeeds {
+      result == minutes.text.bytes and result.starts_with(saved else [])
     }
 
-    changed = minutes.enter(typed) catch problem { fail Refused { message: problem.message } }
+    changed = add_result(edit minutes, file, saved else [], typed)
     copy minutes.text.bytes
   })
 
-  changed.map(at => report.status_line(minutes.sitting, at))
+  print_lines(report.news(minutes.sitting, changed))
+}
+
+// Desks that share the file take turns, and each first catches up with what the others have saved.
+fn add_result(edit minutes: Minutes, file: cli.File, saved: [u8], typed: Str) -> List<Size> {
+  // Whoever saved it, nothing in the file is lost or changed.
+  claim if succeeds { minutes.text.starts_with(saved) }
+  claim minutes.sitting.agenda == old minutes.sitting.agenda
+  claim minutes.sitting.rules == old minutes.sitting.rules
+  claim if succeeds { was_entered(saved, typed, result, minutes.sitting) }
+
+  text = saved.utf8() else fail io.error(file.path(), :not_utf8)
+  if text != minutes.text {
+    sitting = minutes.sitting
+    minutes = in_file(file, () => Minutes.read(sitting.agenda, sitting.rules, text))
+  }
+
+  minutes.enter(typed) catch problem { fail Refused { message: problem.message } }
 }
 
 fn run(command: Command) -> u8 {

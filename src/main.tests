@@ -126,6 +126,36 @@ test "a refused result isn't saved, and the sitting goes on" with scenarios {
   })
 }
 
+test "a result announces all that it drops, at any depth and by any decision" with scenarios {
+  more = """
+    A5 p3 l12 w5 strike "days" insert "weeks"
+    A6 to A5 p3 l12 w1 after "weeks" insert "or so"
+    A7 p4 l1 w2 after "Minister" insert "only"
+    A8 to A7 p4 l1 w1 strike "only" insert "alone"
+    """
+
+  expected = """
+    A1 decided: adopted in decision 2
+    A3 fallen: it competes with A1, which was adopted in decision 2
+    A6 fallen: it amends A5, which fell when A1 was adopted in decision 2
+    A5 fallen: it is nested in A1, which was adopted in decision 2
+    Next question: A4: page 4, line 1, word 2, after "Minister" insert "alone"
+    A4 decided: adopted in decision 3
+    Next question: A8: in A7, word 1, strike "only" and insert "alone"
+    A8 decided: adopted in decision 4
+    A7 fallen: as amended, it is identical to A4, which was adopted in decision 3
+    No question remains.
+    """
+
+  at_desk(() => {
+    write_file("sheet", "{sheet}\n{more}")
+    write_file("rules", rules_file.replace("narrower_first", "as_listed"))
+    expect run_command(vote_command, input: "A2 rejected").exit_code == 0
+    run = run_command(vote_command, input: "A1 adopted\nA4 adopted\nA8 adopted")
+    expect run.stdout.lines()[2..].join("\n") == expected
+  })
+}
+
 test "a file that isn't minutes is never written over" with scenarios {
   at_desk(() => {
     name = each("sheet", "rules")

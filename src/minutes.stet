@@ -142,7 +142,7 @@ spec fn is_acceptable(sitting: Sitting, typed: [u8]) -> Bool {
 }
 
 // Just the result that was typed is added, and whatever was settled stays as it was.
-pub spec fn takes_result(before: Sitting, typed: [u8], after: Sitting) -> Bool {
+spec fn takes_result(before: Sitting, typed: [u8], after: Sitting) -> Bool {
   (at, outcome) = result_in(before.agenda, typed) else return false
   after.agenda == before.agenda
     and after.rules == before.rules
@@ -151,7 +151,7 @@ pub spec fn takes_result(before: Sitting, typed: [u8], after: Sitting) -> Bool {
 }
 
 // The amendment that was decided last, and then each other one that has changed, once.
-pub spec fn is_news(changed: [Size], before: Sitting, after: Sitting) -> Bool {
+spec fn is_news(changed: [Size], before: Sitting, after: Sitting) -> Bool {
   before.standings.size == after.standings.size
     and changed.size > 0
     and after.decisions.last()?.amendment == changed[0]
@@ -159,6 +159,12 @@ pub spec fn is_news(changed: [Size], before: Sitting, after: Sitting) -> Bool {
     and every at, standing in after.standings {
       changed.count_of(at) == if standing == before.standings[at] { 0 } else { 1 }
     }
+}
+
+// `after` is the sitting in the saved text with one more result, and `changed` is the news of it.
+pub spec fn was_entered(saved: [u8], typed: [u8], changed: [Size], after: Sitting) -> Bool {
+  before = sitting_from(after.agenda, after.rules, kept_lines(saved)) else return false
+  takes_result(before, typed, after) and is_news(changed, before, after)
 }
 
 // What has to be added before the next result. The file may be new, or edited by hand.

@@ -99,6 +99,16 @@ pub fn status(sitting: Sitting) -> List<Text> {
   List.filled_by(sitting.standings.size, at => status_line(sitting, at))
 }
 
+// What's said after a result: a line for each amendment that it settled, and what comes next.
+pub fn news(sitting: Sitting, changed: [Size]) -> List<Text> {
+  claim result.size == changed.size + 1 and result[changed.size] == next_question(sitting)
+  claim every index, at in changed {
+    at < sitting.standings.size and lists(result[index], sitting, at)
+  }
+
+  changed.map(at => status_line(sitting, at)) + [next_question(sitting)]
+}
+
 pub fn status_line(sitting: Sitting, at: Size) -> Text {
   require at < sitting.standings.size
   claim lists(result, sitting, at)

@@ -43,8 +43,9 @@ Each line is an entry. In every file, blank lines and lines that begin with # ar
 - `p3 l12 w4` is the page, the line and the number in that line of the first word quoted.
 - `to A1` names the parent. The page and line are then the parent's, and `w` counts the words that
   the parent inserts, as the sheet has them.
-- `thru` gives a passage's last word, and its quote may be shortened. **A strike that runs past the
-  end of its line needs `thru`,** and `after` quotes words from one line only.
+- `thru` gives a passage's last word, and its quote may be shortened: `...` or `…`, with spaces
+  around it, stands for words left out, and a quote without them may stop short. **A strike that
+  runs past the end of its line needs `thru`,** and `after` quotes words from one line only.
 - A word is whatever stands between spaces, with its punctuation. Inside quotes, `""` is a quote.
 
 ## The rules

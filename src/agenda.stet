@@ -19,6 +19,13 @@ pub type Agenda { pub readonly amendments: List<Amendment> }
 
   claim every amendment in @amendments { is_well_formed(amendment.entry) }
 
+  // What an amendment quotes of its parent is there, at the place that it names.
+  claim every amendment in @amendments {
+    if amendment.parent is some(parent) {
+      parent < @amendments.size and quotes.quotes_parent(amendment.entry, @amendments[parent].entry)
+    }
+  }
+
   // An id names one amendment.
   claim every a, one in @amendments {
     every b, other in @amendments { a == b or one.entry.id != other.entry.id }
@@ -44,6 +51,12 @@ pub fn Agenda.new(entries: [Entry], rules: Rules) -> Agenda {
       each.entry == ordered[done]
         and names_parent(ordered, each)
         and is_span_of(each.span, each.entry)
+    }
+
+    invariant every each in amendments {
+      if each.parent is some(found) {
+        found < ordered.size and quotes.quotes_parent(each.entry, ordered[found])
+      }
     }
 
     parent = find_parent(entry, positions)

@@ -31,6 +31,7 @@ const mistakes: List<(Text, Text)> = [
   (`X to narrow p2 l1 w1 strike "a"`, "X names word 1, but narrow doesn't insert one"),
   (`X to wide p2 l1 w1 strike "x"`, "X misquotes what wide inserts at word 1"),
   (`X to wide p2 l1 w2 after "x y" insert "z"`, "X misquotes what wide inserts at word 2"),
+  (`X to wide p2 l1 w2 thru p2 l1 w1 strike "x"`, "X ends before it starts"),
   (`X p2 l1 w2 strike "b d"`, "wide and X quote different words at p2 l1 w3"),
 ]
 

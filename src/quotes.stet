@@ -5,6 +5,8 @@ import ./lines { Problem }
 
 // An amendment to an amendment has to affect words that its parent inserts.
 pub fn check_against_parent(entry: Entry, parent: Entry) {
+  claim succeeds == quotes_parent(entry, parent)
+
   start = entry.start
   end = entry.thru else start
   (page, line) = (parent.start.page, parent.start.line)
@@ -17,14 +19,79 @@ pub fn check_against_parent(entry: Entry, parent: Entry) {
     fail Problem { message: "{entry.id} names word {end.word}, but {parent.id} doesn't insert one" }
   }
 
-  if entry.thru is none and not begins_with(inserted[start.word - 1..], entry.affected) {
+  quote = entry.affected.words().list()
+  is_right = if entry.thru is none {
+    begins_with(inserted[start.word - 1..], quote)
+  } else {
+    start.word <= end.word and is_quote_of(quote, inserted[start.word - 1..end.word])
+  }
+
+  if not is_right {
     fail Problem { message: "{entry.id} misquotes what {parent.id} inserts at word {start.word}" }
   }
 }
 
-fn begins_with(words: [Str], quote: Str) -> Bool {
-  quoted = quote.words().list()
-  words.first_items(quoted.size) == quoted
+// The quote starts at the word that the entry names. With `thru` it stays inside the passage, and
+// may stop short or have dots.
+pub spec fn quotes_parent(entry: Entry, parent: Entry) -> Bool {
+  (quote, inserted) = (entry.affected.word_list(), parent.inserted.word_list())
+  (start, end) = (entry.start, entry.thru else entry.start)
+  if start.page != parent.start.page or start.line != parent.start.line { return false }
+  if end.page != start.page or end.line != start.line { return false }
+  if not start.word <= end.word <= inserted.size { return false }
+  if entry.thru is none { return quote.is_prefix_of(inserted[start.word - 1..]) }
+  passage = inserted[start.word - 1..end.word]
+  quote.is_prefix_of(passage) or abridges(quote, passage)
+}
+
+// Dots stand for any run of words, and every other word for itself.
+spec fn abridges(quote: [[u8]], passage: [[u8]]) -> Bool {
+  decreases quote.size
+
+  word = quote.last() else return passage.size == 0
+  earlier = quote[..quote.size - 1]
+  if word == "..." or word == "…" {
+    any size in 0..=passage.size { abridges(earlier, passage[..size]) }
+  } else {
+    passage.size > 0
+      and passage[passage.size - 1] == word
+      and abridges(earlier, passage[..passage.size - 1])
+  }
+}
+
+fn begins_with(words: [Str], quote: [Str]) -> Bool { words.first_items(quote.size) == quote }
+
+fn is_quote_of(quote: [Str], passage: [Str]) -> Bool {
+  begins_with(passage, quote) or is_shortened(quote, passage)
+}
+
+fn is_dots(word: Str) -> Bool { word == "..." or word == "…" }
+
+fn is_shortened(quote: [Str], passage: [Str]) -> Bool {
+  claim result == abridges(quote, passage)
+
+  // fits[n] is whether the quote so far can stand for the passage's first n words.
+  var fits = List.filled_by(passage.size + 1, size => size == 0)
+  for at, word in quote {
+    invariant fits.size == passage.size + 1
+    invariant every size, fit in fits { fit == abridges(quote[..at], passage[..size]) }
+
+    prove quote[..at + 1][..at] == quote[..at]
+    prove every size in 0..=passage.size {
+      every less in 0..=size { passage[..size][..less] == passage[..less] }
+    }
+
+    shortest = fits.find(true) else fits.size
+    fits = List.filled_by(fits.size, size => {
+      if is_dots(word) {
+        size >= shortest
+      } else {
+        size > 0 and fits[size - 1] and passage[size - 1] == word
+      }
+    })
+  }
+
+  fits[passage.size]
 }
 
 // Amendments to the bill can't disagree about which word stands at a place. The quote of a passage

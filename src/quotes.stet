@@ -1,6 +1,6 @@
 // Catches slips in a sheet by comparing what its entries quote. A wrong word number or parent would
 // otherwise make the wrong amendments fall.
-import ./entry { Entry }
+import ./entry { Entry, Place }
 import ./lines { Problem }
 
 // An amendment to an amendment has to affect words that its parent inserts.
@@ -94,14 +94,15 @@ fn is_shortened(quote: [Str], passage: [Str]) -> Bool {
   fits[passage.size]
 }
 
-// Amendments to the bill can't disagree about which word stands at a place. The quote of a passage
-// with `thru` may be shortened, so it says nothing.
+// A page, a line and a word's number, which may be counted on past the end of the line.
+type Position = (Int, Int, Int)
+
+// Amendments to the bill can't disagree about which word stands at a place.
 pub fn check_against_each_other(entries: [Entry]) {
-  var seen = Map<(Int, Int, Int), (Text, Text)>()
+  var seen = Map<Position, (Text, Text)>()
   for entry in entries {
-    if entry.parent is not none or entry.thru is not none { continue }
-    for offset, word in entry.affected.words().list() {
-      place = (entry.start.page, entry.start.line, entry.start.word + offset)
+    if entry.parent is not none { continue }
+    for (place, word) in placed_words(entry) {
       (first_id, first_word) = seen.get_or_insert(place, (entry.id, word))
       if first_word != word {
         location = "p{place.0} l{place.1} w{place.2}"
@@ -109,4 +110,25 @@ pub fn check_against_each_other(entries: [Entry]) {
       }
     }
   }
+}
+
+// The quoted words whose places are known. With dots, those are the words before the first dots,
+// and those after the last that are on the passage's last line.
+fn placed_words(entry: Entry) -> List<(Position, Text)> {
+  (start, quote) = (entry.start, entry.affected.words().list())
+  end = entry.thru else return counted_from(start, start.word, quote)
+  is_on_one_line = end.page == start.page and end.line == start.line
+  if is_on_one_line and quote.count(word => not is_dots(word)) > end.word - start.word + 1 {
+    fail Problem { message: "{entry.id} quotes more words than its passage has" }
+  }
+
+  runs = quote.split_where(word => is_dots(word))
+  opening = counted_from(start, start.word, runs[0])
+  if runs.size == 1 { return opening }
+  closing = runs[runs.size - 1].last_items(end.word)
+  opening + counted_from(end, end.word - closing.size + 1, closing)
+}
+
+fn counted_from(line: Place, first: Int, words: [Str]) -> List<(Position, Text)> {
+  List.filled_by(words.size, at => ((line.page, line.line, first + at), "{words[at]}"))
 }

@@ -41,3 +41,26 @@ test "any other quote of it is refused" {
 expect of_parent(1, 2, "nothing like it") == "B2 misquotes what B1 inserts at word 1"
 expect of_parent(2, 2, "y ... y") == "B2 misquotes what B1 inserts at word 2"
 expect of_parent(2, 5, "y ... w") == "accepted"
+
+fn beside_others(passage: Str) -> Text {
+  complaint("""
+    A p1 l1 w2 strike "b c"
+    B p2 l5 w1 after "x y" insert "z"
+    C {passage}
+    """)
+}
+
+test beside_others {
+  `p1 l1 w1 thru p2 l5 w2 strike "a b ... v w x y"` => "accepted"
+  `p1 l1 w1 thru p2 l5 w2 strike "a ... q ... y"`   => "accepted"
+  `p1 l1 w1 thru p2 l5 w2 strike "a b"`             => "accepted"
+  `p1 l1 w2 thru p1 l1 w3 strike "b ... c"`         => "accepted"
+  `p1 l1 w1 thru p2 l5 w2 strike "a b d ... y"`     => "A and C quote different words at p1 l1 w3"
+  `p1 l1 w2 thru p1 l1 w3 strike "nothing like"`    => "A and C quote different words at p1 l1 w2"
+  `p1 l1 w1 thru p2 l5 w1 strike "a ... y"`         => "B and C quote different words at p2 l5 w1"
+  `p1 l1 w1 thru p1 l1 w2 strike "a b c"`           => "C quotes more words than its passage has"
+}
+
+test "without `thru`, dots are a word like any other" {
+  expect beside_others(`p1 l1 w2 strike "... c"`) == "A and C quote different words at p1 l1 w2"
+}

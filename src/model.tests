@@ -1,18 +1,57 @@
 // Runs random sittings beside a slow model that's written from README.md's rules. The model shares
 // no logic with the program: it keeps the text as cells, and works everything out afresh each time.
 import random { Rng }
+import ./agenda { Agenda }
+import ./report
 import ./rules { Fate, Order, Rules }
 import ./samples { agenda_of }
 import ./sitting { Outcome, Sitting }
 
 // Word n of a text is cell 2n, counting from 0, and the gap after it is cell 2n + 1.
-data Draft { parent: Size?, cells: List<Int>, words: List<Text> }
+// The bill is one such text, whatever its pages and lines.
+data Draft {
+  parent: Size?,
+  cells: List<Int>,
+  words: List<Text>,
+  line: Text,  // the page and the line, which amendments to it have to give
+  written: Text,
+  row: Int,  // the sheet is sorted by this, so a parent may come after its amendments
+}
 
 data Model {
   drafts: List<Draft>,
   rules: Rules,
   results: List<(Size, Outcome)> = [],
   fates: List<Text>,  // "pending", an outcome, or a reason and the result that it points to
+}
+
+fn Model.as_listed(self) -> List<Size> {
+  List<Size>.filled_by(@drafts.size, at => at).sorted_by(at => @drafts[at].row)
+}
+
+fn Model.agenda(self) -> Agenda {
+  agenda_of(@as_listed().map(at => @drafts[at].written).join("\n"), @rules)
+}
+
+fn Model.goes_first(self, one: Size, other: Size) -> Bool {
+  (a, b) = (@drafts[one].cells, @drafts[other].cells)
+  (a_end, b_end) = (a[a.size - 1], b[b.size - 1])
+  match @rules.order {
+    :wider_first => if a[0] == b[0] { a.size > b.size } else { a[0] < b[0] }
+    :narrower_first => if a_end == b_end { a.size < b.size } else { a_end < b_end }
+    :as_listed => false
+  }
+}
+
+// Everything below this parent, or below the bill.
+fn Model.voting_order(self, parent: Size?) -> List<Size> {
+  var left = @as_listed().filter(at => @drafts[at].parent == parent), order = List<Size>()
+  while left.find_where(at => not left.any(other => @goes_first(other, at))) is some(found) {
+    next = left.remove(found)
+    order += @voting_order(next) + [next]
+  }
+
+  order
 }
 
 fn Model.is_open(self, at: Size) -> Bool {
@@ -83,33 +122,73 @@ fn Model.enter(edit self, at: Size, outcome: Outcome) {
 
 fn pick<T: Copy>(edit rng: Rng, choices: [T]) -> T { choices[rng.below(choices.size)] }
 
+// Later lines and pages start with lower numbers, and 10 would sort before 9 as text.
+const bill_places: List<Text> = [
+  "p9 l9 w1", "p9 l9 w2", "p9 l9 w3", "p9 l10 w1", "p10 l1 w1", "p10 l1 w2",
+]
+
+const bill_words: List<Text> = ["a", "b", "c", "d", "e", "f"]
+
+fn line_of(place: Str) -> Str { place.cut_last(' ').0 }
+
 // The texts are short and have few different words, so that amendments often overlap or match.
-fn random_sheet(edit rng: Rng) -> (List<Draft>, Text) {
-  var drafts = List<Draft>(), sheet = ""
-  for at in 0..rng.below(12) {
-    candidate = rng.below(2 * at + 1)
-    is_child = candidate < at and not drafts[candidate].words.is_empty()
-    parent: Size? = if is_child { candidate } else { none }
-    text: List<Text> = if is_child { drafts[candidate].words } else { ["a", "b", "c"] }
-    first = rng.below(text.size)
-    last = first + rng.below(text.size - first)
-    inserted: Text = pick(edit rng, ["", "x", "y", "x y", "x y x"])
-    is_insertion = not inserted.is_empty() and rng.below(3) == 0
-
-    sheet += if is_child { "A{at} to A{candidate}" } else { "A{at}" }
-    sheet += " p1 l1 w{first + 1} {if is_insertion { "after" } else { "strike" }}"
-    sheet += " \"{text[first..=last].join(" ")}\""
-    sheet += if inserted.is_empty() { "\n" } else { " insert \"{inserted}\"\n" }
-    cells: List<Int> = if is_insertion {
-      [2 * last + 1]
-    } else {
-      List.filled_by(2 * (last - first) + 1, offset => 2 * first + offset)
-    }
-
-    drafts.push(Draft { parent, cells, words: inserted.words().map(word => "{word}") })
+fn random_draft(edit rng: Rng, earlier: [Draft]) -> Draft {
+  candidate = rng.below(2 * earlier.size + 1)
+  is_child = candidate < earlier.size and not earlier[candidate].words.is_empty()
+  parent: Size? = if is_child { candidate } else { none }
+  text = if is_child { earlier[candidate].words } else { bill_words }
+  places = if is_child {
+    List.filled_by(text.size, at => "{earlier[candidate].line} w{at + 1}")
+  } else {
+    bill_places
   }
 
-  (drafts, sheet)
+  // Half of them start where a sibling does, and most of those end there too.
+  siblings = earlier.filter(each => each.parent == parent)
+  var first = rng.below(text.size), last = first + rng.below(text.size - first)
+  if not siblings.is_empty() and rng.below(2) == 0 {
+    cells = pick(edit rng, siblings).cells
+    first = cells[0] / 2
+    last = if rng.below(4) > 0 { cells[cells.size - 1] / 2 } else { max(first, last) }
+  }
+
+  inserted: Text = pick(edit rng, ["", "x", "y", "x y", "x y x"])
+  is_insertion = not inserted.is_empty() and rng.below(3) == 0
+  if is_insertion and line_of(places[first]) != line_of(places[last]) { first = last }
+
+  var written = if is_child { "A{earlier.size} to A{candidate}" } else { "A{earlier.size}" }
+  written += " {places[first]}"
+  var quote = text[first..=last].join(" ")
+  if not is_insertion and (line_of(places[first]) != line_of(places[last]) or rng.below(3) == 0) {
+    written += " thru {places[last]}"
+    if first < last and rng.below(2) == 0 { quote = "{text[first]} ... {text[last]}" }
+  }
+
+  written += " {if is_insertion { "after" } else { "strike" }} \"{quote}\""
+  if not inserted.is_empty() { written += " insert \"{inserted}\"" }
+  cells: List<Int> = if is_insertion {
+    [2 * last + 1]
+  } else {
+    List.filled_by(2 * (last - first) + 1, offset => 2 * first + offset)
+  }
+
+  words = inserted.words().map(word => "{word}")
+  Draft { parent, cells, words, line: line_of(places[first]), written, row: rng.below(1000) }
+}
+
+fn random_model(edit rng: Rng) -> Model {
+  var drafts = List<Draft>()
+  for _ in 0..rng.below(12) { drafts.push(random_draft(edit rng, drafts)) }
+
+  rules = Rules {
+    max_degree: 12,
+    order: pick(edit rng, Order.all),
+    identical_to_rejected: pick(edit rng, Fate.all),
+    wider_than_adopted: pick(edit rng, Fate.all),
+    rival_insertion: pick(edit rng, Fate.all),
+  }
+
+  Model { drafts, rules, fates: drafts.map(_ => "pending") }
 }
 
 fn position(sitting: Sitting, draft: Size) -> Size {
@@ -128,19 +207,13 @@ fn fate(sitting: Sitting, at: Size) -> Text {
 // Returns how each amendment ended.
 fn run_sitting(seed: u64) -> List<Text> {
   var rng = random.new(seed)
-  (drafts, sheet) = random_sheet(edit rng)
-  rules = Rules {
-    max_degree: 12,
-    order: pick(edit rng, Order.all),
-    identical_to_rejected: pick(edit rng, Fate.all),
-    wider_than_adopted: pick(edit rng, Fate.all),
-    rival_insertion: pick(edit rng, Fate.all),
-  }
+  var model = random_model(edit rng)
+  (drafts, order) = (model.drafts, model.voting_order(none))
+  var sitting = Sitting.new(model.agenda(), model.rules)
+  expect sitting.agenda.amendments.map(each => each.entry.id) == order.map(at => "A{at}")
 
-  var sitting = Sitting.new(agenda_of(sheet, rules), rules)
-  var model = Model { drafts, rules, fates: drafts.map(_ => "pending") }
-  while sitting.next_question() is some(next) {
-    next_draft = sitting.agenda.amendments[next].entry.id[1..].to_int() else panic("an odd id")
+  while order.first_where(at => model.fates[at] == "pending") is some(next_draft) {
+    expect sitting.next_question() == position(sitting, next_draft)
     expect not model.is_open(next_draft)
 
     // Some results are for any amendment at all, which may have to be refused.
@@ -160,7 +233,47 @@ fn run_sitting(seed: u64) -> List<Text> {
     }
   }
 
+  expect sitting.next_question() is none
   model.fates
+}
+
+// Each overlap that `order` lists, as in "A1 contains A2".
+fn listed_relations(agenda: Agenda) -> List<Text> {
+  var found = List<Text>(), id = ""
+  for line in report.voting_order(agenda) {
+    if not line.starts_with(" ") {
+      id = line.cut(':').0.cut(' ').1 else ""
+      continue
+    }
+
+    (phrase, ids) = line.trim().cut_text(" A")
+    for other in "A{ids else ""}".split_text(", ") { found.push("{id} {phrase} {other}") }
+  }
+
+  found
+}
+
+fn Model.relation(self, one: Size, other: Size) -> Text? {
+  (a, b) = (@drafts[one], @drafts[other])
+  shared = a.cells.count(cell => b.cells.has(cell))
+  if one == other or a.parent != b.parent or shared == 0 { return none }
+  if a.cells == b.cells and a.words == b.words { return "is identical to" }
+  if a.cells == b.cells and a.cells[0] % 2 == 1 { return "inserts at the same place as" }
+  if shared == a.cells.size < b.cells.size { return "is nested in" }
+  if shared == b.cells.size < a.cells.size { "contains" } else { "competes with" }
+}
+
+test "`order` names just the overlaps that the model finds" (seed: u64) {
+  var rng = random.new(seed)
+  model = random_model(edit rng)
+  var expected = List<Text>()
+  for one in 0..model.drafts.size {
+    for other in 0..model.drafts.size {
+      if model.relation(one, other) is some(phrase) { expected.push("A{one} {phrase} A{other}") }
+    }
+  }
+
+  expect listed_relations(model.agenda()).sorted() == expected.sorted()
 }
 
 test "any sitting goes as the model says" (seed: u64) { _ = run_sitting(seed) }

@@ -34,7 +34,11 @@
 - An adopted amendment stays listed as decided, whatever then happens to its parent.
 - Each line of the minutes has the question as it was put. Minutes are refused if the sheet now gives
   another question, or if a rule about what falls has changed. `order` and `max_degree` may change.
-- Late amendments may be added to the sheet, and count once `vote` is started again. One may fall at
-  once by an earlier decision. One to a parent that's been voted on makes the minutes be refused, and
-  one to a proposal that fell as identical to a rejected one makes that proposal pending again.
+- Late amendments may be added to the sheet, and count once `vote` is started again, as if they had
+  always been there. So one may fall at once by an earlier decision. One to a parent that's been voted
+  on makes the minutes be refused, unless it would have fallen before that vote.
+- A proposal that fell as identical is no longer so once it has a late amendment pending. It's pending
+  again if its twin was rejected, or was an adopted insertion and `rival_insertion` is `stands`. Else it
+  stays fallen, as competing or as a rival insertion. A proposal that it amends, and that had fallen
+  as identical too, goes the same way. Nothing else is ever revived.
 - `vote` creates the minutes with the first result. `status` refuses minutes that don't exist.

@@ -1,4 +1,5 @@
 import ./lines { BadLine }
+import ./rules { Fate }
 import ./samples { agenda_of, usual_rules }
 
 const sheet = """
@@ -88,4 +89,44 @@ test "a late amendment revives a proposal that fell as identical to a rejected o
   expect minutes.enter("X rejected") == [0, 1]
   revived = reopen(minutes.text, "{twins}\nY1 to Y p1 l1 w1 strike \"x\"")
   expect revived.sitting.standings == [:decided(0), :pending, :pending]
+}
+
+const twin_insertions = "X p1 l1 w1 after \"a\" insert \"x\"\nY p1 l1 w1 after \"a\" insert \"x\""
+
+// Where Y stands if it fell as identical to X, and then got an amendment.
+fn twin_after_late_amendment(twins: Str, result: Str, rival_insertion: Fate) -> Text {
+  rules = Rules { ..usual_rules, rival_insertion }
+  var minutes = Minutes.read(agenda_of(twins), rules, "")
+  expect minutes.enter(result) == [0, 1]
+  late = agenda_of("{twins}\nY1 to Y p1 l1 w1 strike \"x\"")
+  report.status(Minutes.read(late, rules, minutes.text).sitting)[2]
+}
+
+test "it also revives a copy of an adopted insertion, if rival insertions stand" {
+  expect twin_after_late_amendment(twin_insertions, "X adopted", :stands)
+    == `Y pending: page 1, line 1, word 1, after "a" insert "x"`
+}
+
+test "any other copy of an adopted proposal stays fallen, for another reason" {
+  expect twin_after_late_amendment(twin_insertions, "X adopted", :falls)
+    == "Y fallen: it inserts at the same place as X, which was adopted in decision 1"
+  expect twin_after_late_amendment(
+    twin_insertions.replace("after", "strike"),
+    "X adopted",
+    each(Fate.all),
+  ) == "Y fallen: it competes with X, which was adopted in decision 1"
+}
+
+test "a revived copy falls again unless it's changed" {
+  var minutes = reopen("", twin_insertions)
+  _ = minutes.enter(each("X adopted", "X rejected"))
+  minutes = reopen(minutes.text, "{twin_insertions}\nY1 to Y p1 l1 w1 strike \"x\"")
+  expect minutes.enter("Y1 rejected") == [1, 2]
+  expect minutes.sitting.standings[2] == :fallen(:overtaken(:identical), 0)
+}
+
+test "a late amendment to a parent that's been voted on is taken if it would have fallen first" {
+  minutes = reopen(saved, "{sheet}\nA2 to A p1 l1 w1 strike \"x\"")
+  expect report.status(minutes.sitting)[1]
+    == "A2 fallen: it competes with A1, which was adopted in decision 1"
 }

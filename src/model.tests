@@ -2,6 +2,7 @@
 // no logic with the program: it keeps the text as cells, and works everything out afresh each time.
 import random { Rng }
 import ./agenda { Agenda }
+import ./minutes { Minutes }
 import ./report
 import ./rules { Fate, Order, Rules }
 import ./samples { agenda_of }
@@ -109,6 +110,10 @@ fn Model.fate_of_pending(self, at: Size) -> Text {
   "pending"
 }
 
+fn Model.allows(self, at: Size, outcome: Outcome) -> Bool {
+  @fates[at] == "pending" and (outcome == :withdrawn or not @is_open(at))
+}
+
 // Parents are drafted before their amendments, so each pass meets them first.
 fn Model.enter(edit self, at: Size, outcome: Outcome) {
   @results.push((at, outcome))
@@ -204,6 +209,13 @@ fn fate(sitting: Sitting, at: Size) -> Text {
   }
 }
 
+fn expect_as_in(model: Model, sitting: Sitting) {
+  for each in 0..model.drafts.size {
+    expect fate(sitting, position(sitting, each)) == model.fates[each]
+    expect sitting.wordings[position(sitting, each)] == model.wording(each)
+  }
+}
+
 // Returns how each amendment ended.
 fn run_sitting(seed: u64) -> List<Text> {
   var rng = random.new(seed)
@@ -220,17 +232,14 @@ fn run_sitting(seed: u64) -> List<Text> {
     draft = if rng.below(3) == 0 { rng.below(drafts.size) } else { next_draft }
     outcome = pick(edit rng, [Outcome.adopted, :adopted, :rejected, :rejected, :withdrawn])
     at = position(sitting, draft)
-    if model.fates[draft] == "pending" and (outcome == :withdrawn or not model.is_open(draft)) {
+    if model.allows(draft, outcome) {
       sitting.record(at, outcome)
       model.enter(draft, outcome)
     } else {
       expect sitting.record(at, outcome) fails _
     }
 
-    for each in 0..drafts.size {
-      expect fate(sitting, position(sitting, each)) == model.fates[each]
-      expect sitting.wordings[position(sitting, each)] == model.wording(each)
-    }
+    expect_as_in(model, sitting)
   }
 
   expect sitting.next_question() is none
@@ -287,4 +296,61 @@ test "so do a thousand fixed ones, which between them end in every way" {
 
   expect endings.keys().sorted().join(" ")
     == "adopted competing identical nested rejected rival_insertion wider with_parent withdrawn"
+}
+
+// The same results, as if the late amendment had been on the sheet all along.
+fn Model.with_late(self, late: Draft) -> Model? {
+  drafts = @drafts + [late]
+  var again = Model { drafts, rules: @rules, fates: drafts.map(_ => "pending") }
+  for (at, outcome) in @results {
+    if not again.allows(at, outcome) { return none }
+    again.enter(at, outcome)
+  }
+
+  again
+}
+
+// Adds an amendment partway through a sitting. Returns what that did, as in "identical to pending".
+fn run_late_amendment(seed: u64) -> List<Text> {
+  var rng = random.new(seed)
+  var model = random_model(edit rng)
+  var minutes = Minutes.read(model.agenda(), model.rules, "")
+  for _ in 0..=rng.below(6) {
+    next = model.voting_order(none).first_where(at => model.fates[at] == "pending") else break
+    outcome = pick(edit rng, [Outcome.adopted, :adopted, :rejected, :rejected, :withdrawn])
+    _ = minutes.enter("A{next} {outcome.name}")
+    model.enter(next, outcome)
+  }
+
+  late = random_draft(edit rng, model.drafts)
+  agenda = Model { ..model, drafts: model.drafts + [late] }.agenda()
+  again = model.with_late(late) else {
+    expect Minutes.read(agenda, model.rules, minutes.text) fails _
+    return ["refused"]
+  }
+
+  expect_as_in(again, Minutes.read(agenda, model.rules, minutes.text).sitting)
+  var effects = List<Text>()
+  for at, was in model.fates {
+    now = again.fates[at]
+    if now == "pending" and was != now { effects.push("{was.cut(' ').0} revived") }
+
+    // No recorded result changes, and nothing that was pending is settled without a new one.
+    if was == "pending" or Outcome.from_name(was) is not none { expect now == was }
+  }
+
+  effects
+}
+
+test "a late amendment counts as if it had always been on the sheet" (seed: u64) {
+  expect run_late_amendment(seed)
+    .all(effect => effect == "refused" or effect == "identical revived")
+}
+
+test "in a thousand fixed sittings, it revives only what fell as identical" {
+  set_time_limit(120s)
+  var effects = Set<Text>()
+  for seed in 0..1000 { effects.extend(run_late_amendment(u64(seed))) }
+
+  expect effects.keys().sorted() == ["identical revived", "refused"]
 }

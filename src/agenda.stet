@@ -1,4 +1,6 @@
 // A sheet's amendments, checked against each other and put in voting order.
+part ordering
+
 import ./entry { Entry, Place, is_well_formed }
 import ./lines { Problem }
 import ./quotes
@@ -41,6 +43,9 @@ pub fn Agenda.new(entries: [Entry], rules: Rules) -> Agenda {
     every each in result.amendments { names_parent(result.entries(), each) }
   }
 
+  // Amendments to the same text come in the order that the rules give, and ties as on the sheet.
+  claim if succeeds { follows_order(result.entries(), entries, rules.order) }
+
   ordered = in_voting_order(entries, rules)
   quotes.check_against_each_other(entries)
   positions = positions_by_id(ordered)
@@ -60,10 +65,7 @@ pub fn Agenda.new(entries: [Entry], rules: Rules) -> Agenda {
     }
 
     parent = find_parent(entry, positions)
-    if parent is some(found) {
-      if found <= at { panic("the order put a parent too early") }
-      quotes.check_against_parent(entry, ordered[found])
-    }
+    if parent is some(found) { quotes.check_against_parent(entry, ordered[found]) }
 
     amendments.push(Amendment { entry, span: Span.of_entry(entry), parent })
   }
@@ -109,11 +111,20 @@ fn find_parent(entry: Entry, positions: Map<Text, Size>) -> Size? {
 // The key ends with a number above every rank, which puts a parent after its own amendments.
 fn in_voting_order(entries: [Entry], rules: Rules) -> List<Entry> {
   claim if succeeds { is_permutation(result, entries) }
+  claim if succeeds {
+    follows_order(result, entries, rules.order) and has_parents_last(result)
+  }
 
   positions = positions_by_id(entries)
   ranks = ranks_by(entries, rules.order)
-  var keys = Map<Text, List<Size>>()
+  var keys = List<List<Size>>()
+  spec var chains: [[Size]] = []
   for at, entry in entries {
+    invariant chains.size == at and keys.size == at
+    invariant every done, chain in chains {
+      is_lineage(chain, entries, done) and is_key(keys[done], chain, ranks)
+    }
+
     ancestors = lineage(entries, positions, at)
     if ancestors.size > rules.max_degree {
       fail Problem {
@@ -121,16 +132,49 @@ fn in_voting_order(entries: [Entry], rules: Rules) -> List<Entry> {
       }
     }
 
-    keys[entry.id] = ancestors.map(ancestor => ranks[ancestor]) + [entries.size]
+    keys.push(ancestors.map(ancestor => ranks[ancestor]) + [entries.size])
+    spec chains += [ancestors]
   }
 
-  entries.sorted_by(entry => keys.get(entry.id) else panic("every entry has a key"))
+  sorted = in_order_of(keys)
+  proof keys_follow_order(entries, ranks, rules.order, chains, keys)
+  prove every i in 0..sorted.size {
+    every j in 0..=i {
+      not has_to_precede(entries, sorted[i], sorted[j], rules.order)
+    }
+  }
+
+  ordered = sorted.map(at => entries[at])
+  proof picks_each_once(entries, sorted, ordered)
+  ordered
+}
+
+// Returns the keys' positions, from the lowest key to the highest.
+fn in_order_of(keys: [List<Size>]) -> List<Int> {
+  claim is_permutation(result, range_list(0, keys.size))
+  claim result.size == keys.size and every at in result { 0 <= at < keys.size }
+  claim every i in 0..result.size {
+    every j in 0..=i { not keys[result[i]] < keys[result[j]] }
+  }
+
+  var sorted = List.filled_by(keys.size, at => at)
+  sorted.sort_by(at => keys[at])
+  sorted
 }
 
 // Returns the positions from the amendment to the bill down to this entry.
 fn lineage(entries: [Entry], positions: Map<Text, Size>, at: Size) -> List<Size> {
+  proved require at < entries.size
+  proved require every id, found in positions { found < entries.size and entries[found].id == id }
+  claim if succeeds { is_lineage(result, entries, at) }
+
   var chain: List<Size> = [at]
   while find_parent(entries[chain[chain.size - 1]], positions) is some(parent) {
+    invariant chain.size > 0 and chain[0] == at and every each in chain { each < entries.size }
+    invariant every step in 1..chain.size {
+      entries[chain[step - 1]].parent == entries[chain[step]].id
+    }
+
     if chain.size == entries.size {
       fail Problem { message: "the parents of {entries[at].id} go round in a circle" }
     }
@@ -143,8 +187,15 @@ fn lineage(entries: [Entry], positions: Map<Text, Size>, at: Size) -> List<Size>
 
 // Gives each entry a different rank. Ties keep the sheet's order.
 fn ranks_by(entries: [Entry], order: Order) -> List<Size> {
+  claim if succeeds { are_ranks(result, entries, order) }
+
   var spans = List<Span>()
-  for entry in entries { spans.push(Span.of_entry(entry)) }
+  for at, entry in entries {
+    invariant spans.size == at
+      and every done, each in spans { (each.first, each.last) == span.ends_of(entries[done]) }
+
+    spans.push(Span.of_entry(entry))
+  }
 
   var sorted = List.filled_by(entries.size, at => at)
   match order {
@@ -153,8 +204,20 @@ fn ranks_by(entries: [Entry], order: Order) -> List<Size> {
     :as_listed => {}
   }
 
+  prove sorted.size == entries.size and every at in sorted { 0 <= at < entries.size }
+  prove every at in 0..entries.size { sorted.has(at) }
+  prove every later, b in sorted {
+    every earlier in 0..later { goes_first(entries, sorted[earlier], b, order) }
+  }
+
   var ranks = List<Size>.filled(entries.size, 0)
-  for rank, at in sorted { ranks[at] = rank }
+  for rank, at in sorted {
+    invariant ranks.size == entries.size and every done in 0..rank { ranks[sorted[done]] == done }
+
+    ranks[at] = rank
+  }
+
+  prove every at, rank in ranks { rank < sorted.size and sorted[rank] == at }
   ranks
 }
 

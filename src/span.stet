@@ -75,6 +75,13 @@ pub spec fn is_span_of(span: Span, entry: Entry) -> Bool {
   }
 }
 
+pub spec fn ends_of(entry: Entry) -> ((Int, Int, Int), (Int, Int, Int)) {
+  (first, last) = (first_named(entry), last_named(entry))
+  gap = (last.page, last.line, 2 * last.number + 1)
+  if entry.action == :after { return (gap, gap) }
+  ((first.page, first.line, 2 * first.number), (last.page, last.line, 2 * last.number))
+}
+
 fn point(place: Place) -> Point { (place.page, place.line, 2 * place.word) }
 
 pub fn Span.is_gap(self) -> Bool { @first.2 % 2 == 1 }

@@ -167,6 +167,14 @@ spec fn Sitting.is_waiting(self, at: Size) -> Bool {
   }
 }
 
+spec fn Sitting.has_adopted_child(self, at: Size) -> Bool {
+  any decision in @decisions {
+    decision.outcome == :adopted
+      and @agenda.amendments.get(decision.amendment) is some(child)
+      and child.parent == at
+  }
+}
+
 spec fn is_orphan(standings: [Standing], agenda: Agenda, at: Size) -> Bool {
   standings[at] == :pending
     and agenda.amendments[at].parent is some(parent)

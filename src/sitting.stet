@@ -38,6 +38,11 @@ pub type Sitting {
   // However it's amended, a wording fits on one line of the minutes.
   claim every words in @wordings { is_tidy(words) }
 
+  // A wording is the sheet's own until an amendment to it is adopted.
+  claim every at, words in @wordings {
+    words == @agenda.amendments[at].entry.inserted or @has_adopted_child(at)
+  }
+
   // An amendment to an amendment is settled before its parent's vote, and never outlasts it.
   claim every at in 0..@standings.size { @has_its_place(at) }
 

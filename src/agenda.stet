@@ -121,9 +121,6 @@ fn in_voting_order(entries: [Entry], rules: Rules) -> List<Entry> {
   spec var chains: [[Size]] = []
   for at, entry in entries {
     invariant chains.size == at and keys.size == at
-    invariant every done, chain in chains {
-      is_lineage(chain, entries, done) and is_key(keys[done], chain, ranks)
-    }
 
     ancestors = lineage(entries, positions, at)
     if ancestors.size > rules.max_degree {

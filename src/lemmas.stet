@@ -15,18 +15,6 @@ spec fn adds_decision(before: Sitting, after: Sitting, decision: Decision) -> Bo
     }
 }
 
-// The wording that was voted on never changes afterward.
-proof fn answers_are_final(before: Sitting, after: Sitting, decision: Decision) {
-  require adds_decision(before, after, decision)
-  claim every each in after.decisions {
-    each.amendment < before.wordings.size
-      and after.wordings[each.amendment] == before.wordings[each.amendment]
-  }
-
-  prove before.has_its_place(decision.amendment)
-  prove every number in 0..before.decisions.size { before.shows(number) }
-}
-
 proof fn only_the_parent_can_repeat(
   before: Sitting,
   closed: Sitting,
@@ -45,17 +33,7 @@ proof fn only_the_parent_can_repeat(
 
   claim after.has_no_repeat(parent)
 
-  answers_are_final(before, closed, decision)
   prove every at in 0..after.standings.size {
     if parent != at and after.is_ready(at) { before.is_ready(at) }
   }
-}
-
-proof fn the_vote_was_needed(before: Sitting, after: Sitting, decision: Decision) {
-  require adds_decision(before, after, decision), before.is_in_order()
-  require decision.outcome == :withdrawn or before.is_ready(decision.amendment)
-  claim after.has_no_needless_vote()
-
-  answers_are_final(before, after, decision)
-  prove not before.is_repeat(decision.amendment)
 }

@@ -5,12 +5,7 @@ pub proof fn tidy_text_is_kept(text: [u8]) {
   require is_tidy(text)
   claim tidied(text) == text
 
-  if text.size > 0 {
-    prove text.replace("\t", " ") == text
-    no_part_is_empty(text)
-    prove text.parts(' ').filter(part => part.size > 0) == text.parts(' ')
-    parts_rejoin(text, text.parts(' '), " ")
-  }
+  if text.size > 0 { no_part_is_empty(text) }
 }
 
 proof fn no_part_is_empty(text: [u8]) {
@@ -32,8 +27,6 @@ pub proof fn joining_is_tidy(parts: [[u8]]) {
 pub proof fn lines_are_kept(text: Str, written: [Str]) {
   require written == text.lines()
   claim kept(written) == kept_lines(text)
-
-  prove written == unmarked(text).line_list()
 }
 
 pub spec fn is_ended(text: [u8]) -> Bool { text.size == 0 or text[text.size - 1] == '\n' }
@@ -45,8 +38,6 @@ proof fn lines_join(text: [u8], more: [u8]) {
 
   if text.size > 0 {
     end = text.find_or_end('\n')
-    prove (text + more).find_or_end('\n') == end
-    prove (text + more)[end + 1..] == text[end + 1..] + more
     lines_join(text[end + 1..], more)
   }
 }
@@ -106,13 +97,10 @@ proof fn only_a_comment_ends_in_cr(rest: [u8]) {
   claim longer == shorter + "\r" or (shorter.size > 0 and longer == shorter + " \r")
 
   plain = rest.replace("\t", " ")
-  prove (rest + "\r").replace("\t", " ") == plain + "\r"
   parts = plain.parts(' ')
   (before, last) = (parts[..parts.size - 1], parts[parts.size - 1])
   the_last_part_grows(plain)
   words = before.filter(part => part.size > 0)
-  prove parts == before + [last]
-  prove (before + [last + "\r"]).filter(part => part.size > 0) == words + [last + "\r"]
   prove longer == (words + [last + "\r"]).join(" ")
   prove shorter == if last.size > 0 { (words + [last]).join(" ") } else { words.join(" ") }
   prove words.size == 0 or words.join(" ").size > 0
@@ -125,11 +113,5 @@ proof fn the_last_part_grows(text: [u8]) {
   claim (text + "\r").parts(' ') == parts[..parts.size - 1] + [parts[parts.size - 1] + "\r"]
 
   end = text.find_or_end(' ')
-  if end < text.size {
-    prove (text + "\r").find_or_end(' ') == end
-    prove (text + "\r")[end + 1..] == text[end + 1..] + "\r"
-    the_last_part_grows(text[end + 1..])
-  } else {
-    parts_one(text + "\r", ' ')
-  }
+  if end < text.size { the_last_part_grows(text[end + 1..]) }
 }

@@ -108,9 +108,7 @@ pub fn Minutes.enter(edit self, typed: Str) -> List<Size> {
   spec headed = @text + added
   proof lines.a_line_is_added(headed, line)
   @text += "{added}{line}\n"
-  prove @text == headed + line + "\n"
   prove sitting_from(was.agenda, was.rules, kept_lines(headed)) == was
-  prove kept_lines(@text)[..kept_lines(@text).size - 1] == kept_lines(headed)
 
   var changed: List<Size> = [at]
   for other, standing in @sitting.standings {

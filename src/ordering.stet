@@ -123,8 +123,6 @@ proof fn two_keys(
   } else if shared > 0 {
     one_lineage(entries, a_chain[shared - 1], a_chain[..shared], b_chain[..b_chain.size - 1])
   }
-
-  prove shared < b_key.size and a_key[..shared] == b_key[..shared] and a_key[shared] < b_key[shared]
 }
 
 proof fn picks_each_once(entries: [Entry], positions: [Int], picked: [Entry]) {
@@ -133,7 +131,6 @@ proof fn picks_each_once(entries: [Entry], positions: [Int], picked: [Entry]) {
   claim is_permutation(picked, entries)
 
   if entries.size > 0 {
-    permutation_map(positions, range_list(0, entries.size), at => entries.get(at) else entries[0])
     prove range_list(0, entries.size).map(at => entries.get(at) else entries[0]) == entries
     prove positions.map(at => entries.get(at) else entries[0]) == picked
   }

@@ -73,13 +73,7 @@ fn is_shortened(quote: [Str], passage: [Str]) -> Bool {
   // fits[n] is whether the quote so far can stand for the passage's first n words.
   var fits = List.filled_by(passage.size + 1, size => size == 0)
   for at, word in quote {
-    invariant fits.size == passage.size + 1
     invariant every size, fit in fits { fit == abridges(quote[..at], passage[..size]) }
-
-    prove quote[..at + 1][..at] == quote[..at]
-    prove every size in 0..=passage.size {
-      every less in 0..=size { passage[..size][..less] == passage[..less] }
-    }
 
     shortest = fits.find(true) else fits.size
     fits = List.filled_by(fits.size, size => {

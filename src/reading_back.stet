@@ -57,7 +57,6 @@ proof fn a_bad_line_spoils_all(agenda: Agenda, rules: Rules, written: [[u8]], co
   }
 
   if count < written.size {
-    prove written[..written.size - 1][..count] == written[..count]
     a_bad_line_spoils_all(agenda, rules, written[..written.size - 1], count)
   }
 }
@@ -76,10 +75,4 @@ proof fn a_result_reads_back(agenda: Agenda, at: Size, outcome: Outcome, word: [
 
   spec id = agenda.amendments[at].entry.id.bytes
   claim result_in(agenda, (id + " " + word + ":" + rest).cut(':').0) == (at, outcome)
-
-  prove not (id + " " + word).has(':') and not id.has(' ')
-  prove (id + " " + word + ":" + rest).cut(':').0 == id + " " + word
-  prove (id + " " + word).cut(' ').0 == id
-  prove (id + " " + word).cut(' ').1 is some(after) and after == word
-  prove agenda.amendments.find_where(each => each.entry.id == id) == at
 }

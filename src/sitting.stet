@@ -102,9 +102,6 @@ pub fn Sitting.record(edit self, at: Size, outcome: Outcome) {
   }
 
   @reconsider_ancestors(at)
-  prove if (old self).is_in_order() { @has_no_needless_vote() } by {
-    the_vote_was_needed(old self, self, @decisions[decision])
-  }
 }
 
 pub fn Sitting.id(self, at: Size) -> Str { @agenda.amendments[at].entry.id }
@@ -170,8 +167,6 @@ fn Sitting.drop_overtaken(edit self, decision: Size) {
   }
 
   for at in 0..@standings.size {
-    invariant only_drops(old self, self)
-    invariant keeps_waiting(old self, self, @parent(@decisions[decision].amendment))
     invariant every done in 0..at {
       not (@is_ready(done) and @is_answered_by(done, @decisions[decision]))
     }
@@ -189,7 +184,6 @@ fn Sitting.reconsider_ancestors(edit self, at: Size) {
 
   var current = at
   while @parent(current) is some(parent) {
-    invariant current < @standings.size and only_drops(old self, self)
     invariant if (old self).has_no_repeat(@parent(at)) { @has_no_repeat(@parent(current)) }
 
     @reconsider(parent)

@@ -108,9 +108,6 @@ pub proof fn spans_follow_the_sheet(a: Entry, a_span: Span, b: Entry, b_span: Sp
       not is_before(last_named(a), first_named(b)) and is_before(last_named(a), last_named(b))
     a_span.overlap(b_span) == if is_inside { :inside } else { :apart }
   }
-
-  prove if a.action == :strike { strikes(a, a.start) }
-  prove if b.action == :strike { strikes(b, b.start) }
 }
 
 // For a span within one line, the slice of that line's words that it strikes. A gap's is empty.

@@ -19,7 +19,6 @@ pub fn amended(original: Str, changes: [Change]) -> Text {
   }
 
   words = original.words().list()
-  prove every word in words { is_tidy(word) }
   var parts = List<Text>(), next = 0
   for change in in_force.sorted_by(each => each.span.first) {
     invariant every part in parts { is_tidy(part) }

@@ -19,6 +19,7 @@ pub type Agenda { pub readonly amendments: List<Amendment> }
   // Its span is just the words that its entry names.
   claim every amendment in @amendments { is_span_of(amendment.span, amendment.entry) }
 
+  // Its entry can be written in the minutes.
   claim every amendment in @amendments { is_well_formed(amendment.entry) }
 
   // What an amendment quotes of its parent is there, at the place that it names.

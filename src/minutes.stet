@@ -1,12 +1,12 @@
 // The saved record of a sitting: the rules that decide what falls, and then a line for each result.
 // Everything else is worked out again from those lines.
-part reading_back
+part entering, reading_back
 
 import ./agenda { Agenda }
 import ./lines { Problem, is_tidy, kept_lines }
 import ./report
 import ./rules { Rules }
-import ./sitting { Decision, Outcome, Sitting, keeps_settled }
+import ./sitting { Decision, Outcome, Sitting, Standing, keeps_settled }
 
 pub type Minutes { pub readonly sitting: Sitting, pub readonly text: Text }
   // However the results came in, no needless question has been put, and none is waiting to be.
@@ -86,6 +86,8 @@ pub fn Minutes.enter(edit self, typed: Str) -> List<Size> {
   // A result only adds to the minutes, and one that's refused leaves them alone.
   claim @text.starts_with(old @text)
   claim if fails { self == old self }
+
+  // A valid result is always taken, and all that it settles is reported.
   claim succeeds == is_acceptable(old @sitting, typed)
   claim if succeeds { takes_result(old @sitting, typed, @sitting) }
   claim if succeeds { is_news(result, old @sitting, @sitting) }
@@ -110,59 +112,22 @@ pub fn Minutes.enter(edit self, typed: Str) -> List<Size> {
   @text += "{added}{line}\n"
   prove sitting_from(was.agenda, was.rules, kept_lines(headed)) == was
 
-  var changed: List<Size> = [at]
-  for other, standing in @sitting.standings {
-    invariant changed.size > 0 and changed[0] == at
-    invariant every each in changed { each < before.size and (each == at or each < other) }
-    invariant every each in 0..before.size {
-      changed.count_of(each)
-        == if each == at or (each < other and @sitting.standings[each] != before[each]) {
-          1
-        } else {
-          0
-        }
-    }
+  [at] + others_changed(before, @sitting.standings, at)
+}
 
-    if other != at and standing != before[other] { changed.push(other) }
+fn others_changed(before: [Standing], after: [Standing], decided: Size) -> List<Size> {
+  require before.size == after.size
+  claim every at in result { at < after.size }
+  claim every at, standing in after {
+    result.count_of(at) == if at != decided and standing != before[at] { 1 } else { 0 }
+  }
+
+  var changed = List<Size>()
+  for at, standing in after {
+    if at != decided and standing != before[at] { changed.push(at) }
   }
 
   changed
-}
-
-// A vote on the next question, or the withdrawal of anything that's pending.
-spec fn is_acceptable(sitting: Sitting, typed: [u8]) -> Bool {
-  (at, outcome) = result_in(sitting.agenda, typed) else return false
-  if outcome == :withdrawn {
-    sitting.standings[at] == :pending
-  } else {
-    sitting.next_question() == at
-  }
-}
-
-// Just the result that was typed is added, and whatever was settled stays as it was.
-spec fn takes_result(before: Sitting, typed: [u8], after: Sitting) -> Bool {
-  (at, outcome) = result_in(before.agenda, typed) else return false
-  after.agenda == before.agenda
-    and after.rules == before.rules
-    and after.decisions == before.decisions + [Decision { amendment: at, outcome }]
-    and keeps_settled(before.standings, after.standings)
-}
-
-// The amendment that was decided last, and then each other one that has changed, once.
-spec fn is_news(changed: [Size], before: Sitting, after: Sitting) -> Bool {
-  before.standings.size == after.standings.size
-    and changed.size > 0
-    and after.decisions.last()?.amendment == changed[0]
-    and (every at in changed { at < after.standings.size })
-    and every at, standing in after.standings {
-      changed.count_of(at) == if standing == before.standings[at] { 0 } else { 1 }
-    }
-}
-
-// `after` is the sitting in the saved text with one more result, and `changed` is the news of it.
-pub spec fn was_entered(saved: [u8], typed: [u8], changed: [Size], after: Sitting) -> Bool {
-  before = sitting_from(after.agenda, after.rules, kept_lines(saved)) else return false
-  takes_result(before, typed, after) and is_news(changed, before, after)
 }
 
 // What has to be added before the next result. The file may be new, or edited by hand.

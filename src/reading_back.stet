@@ -13,10 +13,8 @@ spec fn sitting_from(agenda: Agenda, rules: Rules, written: [[u8]]) -> Sitting? 
   last = written.last() else return opening(agenda, rules)
   before = try sitting_from(agenda, rules, written[..written.size - 1])
   if written.size > 1 { return after_line(before, last) }
-  if is_heading(last, rules) { before } else { none }
+  if last == heading(rules) { before } else { none }
 }
-
-spec fn is_heading(line: [u8], rules: Rules) -> Bool { line == heading(rules) }
 
 spec fn after_line(sitting: Sitting, line: [u8]) -> Sitting? {
   (at, outcome) = try result_in(sitting.agenda, line.cut(':').0)

@@ -1,5 +1,5 @@
 // Where each amendment stands, as results are recorded.
-part guarantees, lemmas
+part guarantees, sitting_lemmas
 
 import ./agenda { Agenda }
 import ./lines { is_tidy }

@@ -6,6 +6,9 @@
   "of two adopted rivals the last one wins", needs a new setting.
 - **What is the clerks' shorthand?** No sample was given, so README.md defines one. It has a word
   number beside the page and the line, since overlaps can't be found without it or the bill's text.
+- **How may a quote be shortened?** With `thru`, by `...` or `…` standing alone, or by stopping short.
+  Any other form, such as `first...last`, is read as words, and may have the sheet refused. If the
+  clerks always write the dots, refusing a quote that stops short would catch more wrong `thru` places.
 - **Is a withdrawal a "recorded decision"?** It's taken to be one. It gets a number in the minutes,
   and pending amendments to the withdrawn one fall by it. Nothing else does.
 - **Which fields are compared?** Both readings are met: the old reader's fields with the new one's,
@@ -19,11 +22,16 @@
    amendment replace the earlier one.
 5. A result that was announced is never lost or changed, and one that's refused changes nothing.
 6. The new reader gets the same entries from a sheet as the old one did.
+7. No question is put twice, unless the rules let a rejected proposal be put again.
 
 ## Other rules
 - A sheet is refused whole if it repeats an id, names a missing parent, has a circle of parents, goes
   beyond `max_degree`, misquotes a parent, or quotes two different words at one place. An amendment
   that's out of order doesn't fall, since no decision would stand behind that.
+- With `thru`, the words before a quote's first dots, and those after its last that are on the
+  passage's last line, are compared with other entries' quotes. A passage on one line may not have
+  fewer words than are quoted.
+- Only spaces and tabs separate words. A no-break space is part of a word, or a word by itself.
 - An id has ASCII letters, digits and `. _ / -`, and begins with a letter or a digit. Ids and words
   are case-sensitive. A number has up to nine digits. An entry may have no control characters.
 - A parent may be listed after its amendments. Ties in the voting order keep the sheet's order.

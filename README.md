@@ -66,24 +66,47 @@ Two proposals are identical if they affect the same words and insert the same wo
 that has amendments pending isn't identical to anything yet.
 
 ## How sure it is
-**Proved,** for any entries, rules and results:
+**Proved,** for any sheet, rules and results:
 - No amendment is voted on while an amendment to it is pending, and none is decided twice.
 - Every fall points to a recorded decision, and its reason is true and allowed by the rules.
-- After an adoption, nothing that overlaps it stays pending, unless one of the two `stands` rules
-  for adoptions says so.
-- The voting order has each entry exactly once, under the parent that it names, and the list that
-  `status` prints has one line for each, with its id and where it stands.
-- There's a next question as long as anything is pending. Entering a result only adds to the
-  minutes' text, and one that's refused changes nothing.
+- After an adoption, nothing that overlaps it stays pending or is voted on, unless one of the two
+  `stands` rules for adoptions says so.
+- No question is put twice, except a rejected one when `identical_to_rejected` is `stands`. A proposal
+  that would repeat one falls as soon as it has no amendments pending.
+- An amendment affects just the words that its place and its quote, or its `thru`, name.
+- The voting order has each entry exactly once, before the parent that it names. Amendments to the same
+  text are in the order that the rules give, and ties are as on the sheet.
+- A sheet that repeats an id or misquotes a parent is refused, with or without `thru`.
+- `status` prints one line for each amendment, with where it stands. A line that isn't pending names
+  the right decision, outcome, amendment and relation.
+- There's a next question as long as anything is pending. A vote on it is always taken, and so is the
+  withdrawal of anything pending. Any other result is refused, and changes nothing.
+- A result adds to the minutes and keeps all that they held. Read back with the same sheet and rules,
+  they give the very same sitting.
+- `vote` announces a result only once it's saved. It then prints a line for that amendment, one for
+  each amendment that the result dropped, and the next question.
 
-**Only tested:** reading the three files, the Python module and its agreement with the new reader,
-turning an entry's place into the words that it affects, the order among amendments to the same text,
-wording as amended, that an identical proposal does fall after a rejection or an insertion, the
-explanations' words, and saving through crashes and from two desks at once. Random sittings are
-compared with an independent model.
+**Where the proofs stop.** They cover calls that return, so they don't rule out a crash. They trust
+the standard library to save a file whole, and to make desks take turns. They start from the entries
+and the rules as they were read: the program never sees the bill, so it can't know that a place is
+right. They take two things as the code works them out, and these are only tested: a proposal's
+wording as amended, and the words of a question. Of those it's proved only that they fit on one line,
+and that a wording is the sheet's own until an amendment to it is adopted.
 
-**Checked on every run:** that the voting order puts each amendment before its parent, and that the
-minutes fit the sheet and the rules.
+**Only tested,** besides those two:
+- Reading the sheet and the rules, and that a valid sheet is accepted.
+- The Python module, and its agreement with the new reader. They're compared on slips in a sheet, on
+  very short quotes, and on some 138,000 characters, each as a whole quote.
+- Refusing a sheet that goes beyond `max_degree`, or whose entries quote the bill differently.
+- What `order` prints, and what a late amendment does to a sitting.
+- That the commands pass on the files and the lines that they read, the wording of refusals, and the
+  exit codes.
+- Saving through crashes, and from two desks at once.
+
+Random sittings, across lines and pages, are compared with an independent model: their order, overlaps,
+falls, wordings and late amendments.
+
+**Checked on every run:** that the minutes fit the sheet and the rules.
 
 With 20,000 amendments, `order` and `status` take about a second, and so do a thousand results. The
 time for `order` and `status` grows with the square of the sheet's size.

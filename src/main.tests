@@ -1,7 +1,7 @@
 // These tests run the real main on a simulated machine.
 import server/scenarios {
-  CommandResult, becomes_true, check_all_or_nothing, check_concurrent, read_file, run_command,
-  start_command, write_file,
+  CommandResult, becomes_true, check_all_or_nothing, check_concurrent, read_file, read_file_bytes,
+  run_command, start_command, write_file,
 }
 
 const sheet = """
@@ -180,6 +180,23 @@ test "a desk answers as results are typed, and sees what another has recorded" w
     expect becomes_true(1s, () => desk.stdout().contains("A1 decided"))
     desk.signal(:kill)
     expect run_command(status_command).stdout.contains("A1 decided: adopted in decision 2")
+  })
+}
+
+test "an open desk sees a result taken back, and stops if the file is damaged" with scenarios {
+  at_desk(() => {
+    expect run_command(vote_command, input: "A2 adopted\n").exit_code == 0
+    desk = start_command(vote_command)
+    expect becomes_true(1s, () => desk.stdout().contains("Next question: A1 as amended"))
+
+    write_file("minutes", (read_file("minutes") else "").lines()[0])
+    desk.type_text("A2 rejected\n")
+    expect becomes_true(1s, () => desk.stdout().contains("A2 decided: rejected in decision 1"))
+
+    write_file("minutes", [0xff])
+    desk.type_text("A1 adopted\n")
+    expect becomes_true(1s, () => desk.stderr().starts_with("amendments: minutes: "))
+    expect read_file_bytes("minutes") == [0xff] and not desk.stdout().contains("A1 decided")
   })
 }
 

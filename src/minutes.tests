@@ -130,3 +130,27 @@ test "a late amendment to a parent that's been voted on is taken if it would hav
   expect report.status(minutes.sitting)[1]
     == "A2 fallen: it competes with A1, which was adopted in decision 1"
 }
+
+const twins_of_twins = """
+  X p1 l1 w1 strike "a" insert "x"
+  Y p1 l1 w1 strike "a" insert "x"
+  Y1 to Y p1 l1 w1 strike "x" insert "y"
+  Y2 to Y p1 l1 w1 strike "x" insert "y"
+  Y3 to Y2 p1 l1 w1 strike "y"
+  """
+
+test "a fall may leave its parent identical in turn, and a late amendment revives both" {
+  var minutes = reopen("", twins_of_twins)
+  _ = minutes.enter("X rejected")
+  _ = minutes.enter("Y1 rejected")
+  expect minutes.enter("Y3 rejected").map(at => minutes.sitting.id(at)).join(" ") == "Y3 Y2 Y"
+
+  revived = reopen(minutes.text, "{twins_of_twins}\nY4 to Y2 p1 l1 w1 strike \"y\" insert \"z\"")
+  expect revived.sitting.standings
+    == [:decided(0), :decided(1), :decided(2), :pending, :pending, :pending]
+}
+
+test "a withdrawal reports the amendments that come before it and fall with it" {
+  var minutes = reopen("")
+  expect minutes.enter("A withdrawn") == [1, 0]
+}

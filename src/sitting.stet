@@ -184,6 +184,7 @@ fn Sitting.reconsider_ancestors(edit self, at: Size) {
 
   var current = at
   while @parent(current) is some(parent) {
+    // Only the next ancestor can be a repeat. If it falls, its own parent may become one.
     invariant if (old self).has_no_repeat(@parent(at)) { @has_no_repeat(@parent(current)) }
 
     @reconsider(parent)

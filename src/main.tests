@@ -1,7 +1,7 @@
 // These tests run the real main on a simulated machine.
 import server/scenarios {
-  CommandResult, becomes_true, check_all_or_nothing, check_concurrent, read_file, read_file_bytes,
-  run_command, start_command, write_file,
+  CommandResult, HostProcess, becomes_true, check_all_or_nothing, check_concurrent, read_file,
+  read_file_bytes, run_command, start_command, write_file,
 }
 
 const sheet = """
@@ -216,5 +216,45 @@ test "whatever fails, a result is saved whole or not at all" with scenarios {
   at_desk(() => {
     expect run_command(vote_command, input: "A2 adopted").exit_code == 0
     check_all_or_nothing(vote_command, input: "A1 adopted", reads: [status_command])
+  })
+}
+
+// Starts `vote`, and waits for its first question.
+fn open_desk() -> HostProcess {
+  desk = start_command(vote_command)
+  expect becomes_true(1s, () => desk.stdout().lines().size == 2)
+  desk
+}
+
+// Types a result, and returns what the desk says to it. If the desk stops, that's its exit code.
+fn answer(desk: HostProcess, typed: Str) -> CommandResult {
+  (printed, complained) = (desk.stdout().size, desk.stderr().size)
+  desk.type_text("{typed}\n")
+  exit_code = desk.wait_for_exit(1s) else 0
+  CommandResult { exit_code, stdout: desk.stdout()[printed..], stderr: desk.stderr()[complained..] }
+}
+
+const late_amendment = `A5 to A1 p3 l12 w2 strike "days" insert "weeks"`
+
+test "an open desk takes no vote on a parent whose late amendment is waiting" with scenarios {
+  at_desk(() => {
+    desk = open_desk()
+    _ = answer(desk, "A2 rejected")
+    write_file("sheet", "{sheet}\n{late_amendment}")
+    expect answer(desk, "A1 adopted") == CommandResult {
+      stdout: "Next question: A5: in A1, word 2, strike \"days\" and insert \"weeks\"\n",
+      stderr: "amendments: not recorded: the question is on A5, not A1\n",
+    }
+
+    expect run_command(status_command).stdout.contains("A1 pending")
+  })
+}
+
+test "an open desk carries on after another has decided a late amendment" with scenarios {
+  at_desk(() => {
+    desk = open_desk()
+    write_file("sheet", "{sheet}\n{late_amendment}")
+    expect run_command(vote_command, input: "A2 rejected\nA5 adopted").exit_code == 0
+    expect answer(desk, "A1 adopted").stdout.starts_with("A1 decided: adopted in decision 3\n")
   })
 }

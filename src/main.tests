@@ -1,8 +1,9 @@
 // These tests run the real main on a simulated machine.
 import server/scenarios {
   CommandResult, HostProcess, becomes_true, check_all_or_nothing, check_concurrent, read_file,
-  read_file_bytes, run_command, start_command, write_file,
+  read_file_bytes, remove_file, run_command, start_command, write_file,
 }
+import ./sitting { Outcome }
 
 const sheet = """
   A1 p3 l12 w4 strike "thirty days" insert "sixty days"
@@ -256,5 +257,85 @@ test "an open desk carries on after another has decided a late amendment" with s
     write_file("sheet", "{sheet}\n{late_amendment}")
     expect run_command(vote_command, input: "A2 rejected\nA5 adopted").exit_code == 0
     expect answer(desk, "A1 adopted").stdout.starts_with("A1 decided: adopted in decision 3\n")
+  })
+}
+
+// What can happen to the files while a desk waits for a result.
+type Meanwhile =
+  | nothing
+  | late_amendment
+  | late_proposal
+  | reworded
+  | removed
+  | reordered
+  | rule_changed
+  | entered_elsewhere(Outcome)
+  | taken_back
+
+fn replace_in(name: Str, was: Str, now: Str) {
+  write_file(name, (read_file(name) else panic("no {name}")).replace(was, now))
+}
+
+// The id and the words of the last question in a desk's output.
+fn last_question(printed: Str) -> (Text, Text)? {
+  line = try printed.lines().last()
+  (subject, words) = (try line.strip_prefix("Next question: ")).cut_text(": ")
+  ("{subject.cut(' ').0}", "{try words}")
+}
+
+fn happen(event: Meanwhile, number: Int) {
+  match event {
+    :nothing => {}
+    :late_amendment => replace_in(
+      "sheet",
+      "A4 p4",
+      "L{number} to A1 p3 l12 w2 after \"days\" insert \"{number}\"\nA4 p4",
+    )
+    :late_proposal =>
+      replace_in("sheet", "A1 p3 l12 w4", "L{number} p1 l1 w1 strike \"a\"\nA1 p3 l12 w4")
+    :reworded => replace_in("sheet", "\"ninety", "\"ninety-{number}")
+    :removed => replace_in("sheet", "A2 to", "# A2 to")
+    :reordered => replace_in("rules", "narrower_first", "as_listed")
+    :rule_changed => replace_in("rules", "= falls", "= stands")
+    :entered_elsewhere(outcome) => if last_question(run_command(vote_command).stdout)
+        is some((id, _)) {
+      expect run_command(vote_command, input: "{id} {outcome.name}").exit_code == 0
+    }
+    :taken_back => if read_file("minutes") is some(text) {
+      write_file("minutes", text.trim_end().cut_last('\n').0)
+    }
+  }
+}
+
+// Enters a result at a new desk, and then puts the minutes back. Returns its answer, and its
+// minutes.
+fn try_at_new_desk(typed: Str) -> (CommandResult, Text?) {
+  before = read_file("minutes")
+  run = run_command(vote_command, input: typed)
+  after = read_file("minutes")
+  if before is some(text) { write_file("minutes", text) } else { remove_file("minutes") }
+
+  // A refusal shows in the exit code only once the input ends.
+  exit_code = if run.exit_code == 1 { 0 } else { run.exit_code }
+  stdout =
+    run.stdout.trim_prefix(run.stdout.lines().first_items(2).map(line => "{line}\n").join(""))
+  (CommandResult { exit_code, stdout, stderr: run.stderr }, after)
+}
+
+test "whatever happens to the files, an open desk answers as a new one would" (
+  turns: [([Meanwhile; 2], Outcome); 4],
+) with scenarios {
+  at_desk(() => {
+    desk = open_desk()
+    for turn, (events, outcome) in turns {
+      (id, _) = last_question(desk.stdout()) else return
+      for at, event in events { happen(event, 2 * turn + at) }
+
+      typed = "{id} {outcome.name}"
+      (expected, minutes_after) = try_at_new_desk(typed)
+      expect answer(desk, typed) == expected
+      expect read_file("minutes") == minutes_after
+      if expected.exit_code != 0 { return }
+    }
   })
 }

@@ -42,9 +42,11 @@
 - An adopted amendment stays listed as decided, whatever then happens to its parent.
 - Each line of the minutes has the question as it was put. Minutes are refused if the sheet now gives
   another question, or if a rule about what falls has changed. `order` and `max_degree` may change.
-- Late amendments may be added to the sheet, and count once `vote` is started again, as if they had
-  always been there. So one may fall at once by an earlier decision. One to a parent that's been voted
-  on makes the minutes be refused, unless it would have fallen before that vote.
+- An open desk reads the sheet, the rules and the minutes again for each result. If one of them has a
+  mistake, it stops without recording that result. A sheet or rules from a pipe are read just once.
+- Late amendments may be added to the sheet, and count from the next result, as if they had always
+  been there. So one may fall at once by an earlier decision. One to a parent that's been voted on
+  makes the minutes be refused, unless it would have fallen before that vote.
 - A proposal that fell as identical is no longer so once it has a late amendment pending. It's pending
   again if its twin was rejected, or was an adopted insertion and `rival_insertion` is `stands`. Else it
   stays fallen, as competing or as a rival insertion. A proposal that it amends, and that had fallen

@@ -102,6 +102,7 @@ and that a wording is the sheet's own until an amendment to it is adopted.
 - That the commands pass on the files and the lines that they read, the wording of refusals, and the
   exit codes.
 - Saving through crashes, and from two desks at once.
+- That an open desk keeps up with changes to the sheet and the rules.
 
 Random sittings, across lines and pages, are compared with an independent model: their order, overlaps,
 falls, wordings and late amendments.

@@ -34,13 +34,41 @@ fn in_file<T: Owned>(file: cli.File, parse: fn() -> T fails BadLine | Problem) -
   }
 }
 
-fn load<T: Owned>(file: cli.File, parse: fn(Str) -> T fails BadLine | Problem) -> T {
-  text = io.read_text(file.path())
-  in_file(file, () => parse(text))
+// The sheet or the rules, with the text that its file had when it was last read.
+data Paper { file: cli.File, text: Text }
+
+fn Paper.read(file: cli.File) -> Paper { Paper { file, text: io.read_text(file.path()) } }
+
+// A pipe can only be read once, and so can't change.
+fn Paper.reread(self) -> Paper {
+  is_pipe = io.stat(@file.path()) is some(found) and found.kind != :file
+  if is_pipe { self } else { Paper.read(@file) }
 }
 
-fn load_agenda(sheet: cli.File, rules: Rules) -> Agenda {
-  load(sheet, text => Agenda.new(shorthand.read_sheet(text), rules))
+// What's before the chamber, and the papers that say so.
+data Business { sheet: Paper, rules_paper: Paper, agenda: Agenda, rules: Rules }
+
+fn Business.new(take sheet: Paper, take rules_paper: Paper) -> Business {
+  rules = in_file(rules_paper.file, () => read_rules(rules_paper.text))
+  agenda = in_file(sheet.file, () => Agenda.new(shorthand.read_sheet(sheet.text), rules))
+  Business { sheet, rules_paper, agenda, rules }
+}
+
+fn Business.read(sheet: cli.File, rules: cli.File) -> Business {
+  Business(Paper.read(sheet), Paper.read(rules))
+}
+
+fn Business.catch_up(edit self) {
+  (sheet, rules) = (@sheet.reread(), @rules_paper.reread())
+  if sheet.text != @sheet.text or rules.text != @rules_paper.text { self = Business(sheet, rules) }
+}
+
+fn Business.read_minutes(self, file: cli.File, text: Str) -> Minutes {
+  claim if succeeds {
+    result.text == text and result.sitting.agenda == @agenda and result.sitting.rules == @rules
+  }
+
+  in_file(file, () => Minutes.read(@agenda, @rules, text))
 }
 
 spec fn printout(texts: [Text]) -> [u8] { texts.flat_map(text => text.bytes + "\n") }
@@ -52,7 +80,8 @@ fn print_lines(texts: [Text]) {
 }
 
 fn compare(sheet: cli.File) -> u8 {
-  match load(sheet, text => comparison.compare(text)) {
+  text = io.read_text(sheet.path())
+  match in_file(sheet, () => comparison.compare(text)) {
     :agree(count) => {
       print_lines(["Both readers agree on {count.with_noun("entry", "entries")}."])
       0
@@ -65,20 +94,18 @@ fn compare(sheet: cli.File) -> u8 {
 }
 
 fn order(sheet: cli.File, rules: cli.File) -> u8 {
-  print_lines(report.voting_order(load_agenda(sheet, load(rules, read_rules))))
+  print_lines(report.voting_order(Business.read(sheet, rules).agenda))
   0
 }
 
-fn status(sheet: cli.File, rules_file: cli.File, file: cli.File) -> u8 {
+fn status(sheet: cli.File, rules: cli.File, file: cli.File) -> u8 {
   claim if succeeds {
-    any Minutes.read(_, _, _) returned found {
+    any Business.read_minutes(_, _, _) returned found {
       io.printed() == printout(report.status(found.sitting) + [report.next_question(found.sitting)])
     }
   }
 
-  rules = load(rules_file, read_rules)
-  agenda = load_agenda(sheet, rules)
-  sitting = load(file, text => Minutes.read(agenda, rules, text)).sitting
+  sitting = Business.read(sheet, rules).read_minutes(file, io.read_text(file.path())).sitting
   print_lines(report.status(sitting) + [report.next_question(sitting)])
   0
 }
@@ -87,18 +114,17 @@ fn status(sheet: cli.File, rules_file: cli.File, file: cli.File) -> u8 {
 data Refused { message: Text }
 
 // Takes results from standard input until it ends. Returns 1 if any was refused.
-fn vote(sheet: cli.File, rules_file: cli.File, file: cli.File) -> u8 {
-  rules = load(rules_file, read_rules)
-  agenda = load_agenda(sheet, rules)
+fn vote(sheet: cli.File, rules: cli.File, file: cli.File) -> u8 {
+  var business = Business.read(sheet, rules)
   saved = io.read_text(file.path()) catch io.Error { reason: :missing, .. } { "" }
-  var minutes = in_file(file, () => Minutes.read(agenda, rules, saved)), exit_code: u8 = 0
+  var minutes = business.read_minutes(file, saved), exit_code: u8 = 0
   recorded = minutes.sitting.decisions.size.with_noun("decision", "decisions")
   print_lines(["The minutes have {recorded}.", report.next_question(minutes.sitting)])
 
   io.each_stdin_line(line => {
     typed = lines.tidy(line.utf8_lossy())
     if lines.is_skipped(typed) { return }
-    announce_result(edit minutes, file, typed) catch Refused(refused) {
+    announce_result(edit business, edit minutes, file, typed) catch Refused(refused) {
       complain("not recorded: {refused.message}")
       exit_code = 1
       print_lines([report.next_question(minutes.sitting)])
@@ -108,13 +134,13 @@ fn vote(sheet: cli.File, rules_file: cli.File, file: cli.File) -> u8 {
   exit_code
 }
 
-fn announce_result(edit minutes: Minutes, file: cli.File, typed: Str) {
+fn announce_result(edit business: Business, edit minutes: Minutes, file: cli.File, typed: Str) {
   // Nothing is announced until it's safely on disk.
   claim before io.write_stdout(_) { io.update returned _ }
 
   // It prints the line of each amendment that the result settled, and then the next question.
   claim if succeeds {
-    last add_result(_, _, saved, said) returned changed
+    last add_result(_, _, _, saved, said) returned changed
       and said == typed
       and was_entered(saved, typed, changed, minutes.sitting)
       and io.printed() == printout(report.news(minutes.sitting, changed))
@@ -126,7 +152,9 @@ fn announce_result(edit minutes: Minutes, file: cli.File, typed: Str) {
       result == minutes.text.bytes and result.starts_with(saved else [])
     }
 
-    changed = add_result(edit minutes, file, saved else [], typed)
+    // This comes after the minutes are read, so it has any amendment that another desk put in them.
+    business.catch_up()
+    changed = add_result(business, edit minutes, file, saved else [], typed)
     copy minutes.text.bytes
   })
 
@@ -134,18 +162,26 @@ fn announce_result(edit minutes: Minutes, file: cli.File, typed: Str) {
 }
 
 // Desks that share the file take turns, and each first catches up with what the others have saved.
-fn add_result(edit minutes: Minutes, file: cli.File, saved: [u8], typed: Str) -> List<Size> {
+fn add_result(
+  business: Business,
+  edit minutes: Minutes,
+  file: cli.File,
+  saved: [u8],
+  typed: Str,
+) -> List<Size> {
   // Whoever saved it, nothing in the file is lost or changed.
   claim if succeeds { minutes.text.starts_with(saved) }
-  claim minutes.sitting.agenda == old minutes.sitting.agenda
-  claim minutes.sitting.rules == old minutes.sitting.rules
+
+  // The result is judged by the sheet and the rules that are given, whatever the desk had before.
+  claim if succeeds { minutes.sitting.agenda == business.agenda }
+  claim if succeeds { minutes.sitting.rules == business.rules }
   claim if succeeds { was_entered(saved, typed, result, minutes.sitting) }
 
   text = saved.utf8() else fail io.error(file.path(), :not_utf8)
-  if text != minutes.text {
-    sitting = minutes.sitting
-    minutes = in_file(file, () => Minutes.read(sitting.agenda, sitting.rules, text))
-  }
+  is_current = text == minutes.text
+    and minutes.sitting.agenda == business.agenda
+    and minutes.sitting.rules == business.rules
+  if not is_current { minutes = business.read_minutes(file, text) }
 
   minutes.enter(typed) catch problem { fail Refused { message: problem.message } }
 }

@@ -20,3 +20,9 @@ A7 fallen: it amends A6, which fell when A5 was adopted in decision 3
 A6 fallen: it is nested in A5, which was adopted in decision 3
 No question remains.
 END
+
+# A sheet that comes through a pipe is read just once.
+cat sheet.txt | {
+  printf 'A2 adopted\nA1 adopted\nA5 adopted\n' | "$PROGRAM" vote /dev/fd/3 rules.txt piped.txt > out
+} 3<&0
+cmp minutes.txt piped.txt

@@ -339,3 +339,20 @@ test "whatever happens to the files, an open desk answers as a new one would" (
     }
   })
 }
+
+test "a vote isn't recorded against other words than the desk put" with scenarios {
+  at_desk(() => {
+    desk = open_desk()
+    expect answer(desk, "A2 adopted").stdout.ends_with("insert \"ninety days\"\n")
+
+    // Another clerk corrects that result while the chamber votes on "ninety days".
+    happen(:taken_back, 0)
+    happen(:entered_elsewhere(:rejected), 0)
+    before = read_file("minutes")
+    refusal = answer(desk, "A1 adopted")
+    expect refusal.stderr == "amendments: not recorded: A1 has changed since it was put\n"
+    expect refusal.stdout.ends_with("insert \"sixty days\"\n") and read_file("minutes") == before
+
+    expect answer(desk, "A1 rejected").stdout.starts_with("A1 decided: rejected in decision 2\n")
+  })
+}

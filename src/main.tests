@@ -322,20 +322,28 @@ fn try_at_new_desk(typed: Str) -> (CommandResult, Text?) {
   (CommandResult { exit_code, stdout, stderr: run.stderr }, after)
 }
 
-test "whatever happens to the files, an open desk answers as a new one would" (
+test "whatever happens to the files, a desk answers as a new one would, and keeps to what it put" (
   turns: [([Meanwhile; 2], Outcome); 4],
 ) with scenarios {
   at_desk(() => {
     desk = open_desk()
     for turn, (events, outcome) in turns {
-      (id, _) = last_question(desk.stdout()) else return
+      (id, words) = last_question(desk.stdout()) else return
       for at, event in events { happen(event, 2 * turn + at) }
 
       typed = "{id} {outcome.name}"
-      (expected, minutes_after) = try_at_new_desk(typed)
-      expect answer(desk, typed) == expected
-      expect read_file("minutes") == minutes_after
-      if expected.exit_code != 0 { return }
+      before = read_file("minutes")
+      (expected, after) = try_at_new_desk(typed)
+      said = answer(desk, typed)
+      is_a_vote = after != before and outcome != :withdrawn
+      if is_a_vote and after?.lines().last() != "{typed}: {words}" {
+        // The minutes would have had the chamber answer a question that it never heard.
+        expect said.stderr.contains("not recorded") and read_file("minutes") == before
+      } else {
+        expect said == expected and read_file("minutes") == after
+      }
+
+      if said.exit_code != 0 { return }
     }
   })
 }

@@ -44,6 +44,9 @@
   another question, or if a rule about what falls has changed. `order` and `max_degree` may change.
 - An open desk reads the sheet, the rules and the minutes again for each result. If one of them has a
   mistake, it stops without recording that result. A sheet or rules from a pipe are read just once.
+- If the question on a desk's screen has been reworded by a change to the sheet or the minutes, the
+  vote on it is refused once, and the desk puts it again. A vote on a question that the desk hasn't
+  shown is taken if that question is the next, since another desk may have put it.
 - Late amendments may be added to the sheet, and count from the next result, as if they had always
   been there. So one may fall at once by an earlier decision. One to a parent that's been voted on
   makes the minutes be refused, unless it would have fallen before that vote.

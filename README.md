@@ -79,8 +79,9 @@ that has amendments pending isn't identical to anything yet.
 - A sheet that repeats an id or misquotes a parent is refused, with or without `thru`.
 - `status` prints one line for each amendment, with where it stands. A line that isn't pending names
   the right decision, outcome, amendment and relation.
-- There's a next question as long as anything is pending. A vote on it is always taken, and so is the
-  withdrawal of anything pending. Any other result is refused, and changes nothing.
+- There's a next question as long as anything is pending. The minutes always take a vote on it, and
+  the withdrawal of anything pending. Any other result is refused, and changes nothing. `vote` first
+  checks that the question is still as it put it, and that check is only tested.
 - A result adds to the minutes and keeps all that they held. Read back with the same sheet and rules,
   they give the very same sitting.
 - `vote` announces a result only once it's saved. It then prints a line for that amendment, one for
@@ -102,7 +103,8 @@ and that a wording is the sheet's own until an amendment to it is adopted.
 - That the commands pass on the files and the lines that they read, the wording of refusals, and the
   exit codes.
 - Saving through crashes, and from two desks at once.
-- That an open desk keeps up with changes to the sheet and the rules.
+- That an open desk keeps up with changes to the sheet and the rules, and refuses a vote on a question
+  that has been reworded since it put it.
 
 Random sittings, across lines and pages, are compared with an independent model: their order, overlaps,
 falls, wordings and late amendments.

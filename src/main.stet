@@ -5,7 +5,7 @@ import system
 import ./agenda { Agenda }
 import ./comparison
 import ./lines { BadLine, Problem }
-import ./minutes { Minutes, was_entered }
+import ./minutes { Minutes, Question, was_entered }
 import ./report
 import ./rules { Rules, read_rules }
 import ./shorthand
@@ -140,12 +140,13 @@ fn announce_result(edit business: Business, edit minutes: Minutes, file: cli.Fil
 
   // It prints the line of each amendment that the result settled, and then the next question.
   claim if succeeds {
-    last add_result(_, _, _, saved, said) returned changed
+    last add_result(_, _, _, saved, said, _) returned changed
       and said == typed
       and was_entered(saved, typed, changed, minutes.sitting)
       and io.printed() == printout(report.news(minutes.sitting, changed))
   }
 
+  put = minutes.next_question()
   var changed = List<Size>()
   io.update(file.path(), saved => {
     claim if succeeds {
@@ -154,7 +155,7 @@ fn announce_result(edit business: Business, edit minutes: Minutes, file: cli.Fil
 
     // This comes after the minutes are read, so it has any amendment that another desk put in them.
     business.catch_up()
-    changed = add_result(business, edit minutes, file, saved else [], typed)
+    changed = add_result(business, edit minutes, file, saved else [], typed, put)
     copy minutes.text.bytes
   })
 
@@ -168,6 +169,7 @@ fn add_result(
   file: cli.File,
   saved: [u8],
   typed: Str,
+  put: Question?,
 ) -> List<Size> {
   // Whoever saved it, nothing in the file is lost or changed.
   claim if succeeds { minutes.text.starts_with(saved) }
@@ -183,7 +185,12 @@ fn add_result(
     and minutes.sitting.rules == business.rules
   if not is_current { minutes = business.read_minutes(file, text) }
 
-  minutes.enter(typed) catch problem { fail Refused { message: problem.message } }
+  {
+    if put is some(question) { minutes.check_against_put(typed, question) }
+    minutes.enter(typed)
+  } catch problem {
+    fail Refused { message: problem.message }
+  }
 }
 
 fn run(command: Command) -> u8 {

@@ -115,6 +115,23 @@ pub fn Minutes.enter(edit self, typed: Str) -> List<Size> {
   [at] + others_changed(before, @sitting.standings, at)
 }
 
+// A question as it's put to the chamber.
+pub data Question { id: Text, words: Text }
+
+pub fn Minutes.next_question(self) -> Question? {
+  at = try @sitting.next_question()
+  Question { id: @sitting.id(at), words: report.question(@sitting, at) }
+}
+
+// A correction to the sheet or the minutes may have reworded the question since the desk put it.
+pub fn Minutes.check_against_put(self, typed: Str, put: Question) {
+  (at, outcome) = read_result(@sitting, typed)
+  is_its_vote = outcome != :withdrawn and @sitting.id(at) == put.id
+  if is_its_vote and @next_question() is some(now) and now.id == put.id and now.words != put.words {
+    fail Problem { message: "{put.id} has changed since it was put" }
+  }
+}
+
 fn others_changed(before: [Standing], after: [Standing], decided: Size) -> List<Size> {
   require before.size == after.size
   claim every at in result { at < after.size }

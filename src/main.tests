@@ -364,3 +364,15 @@ test "a vote isn't recorded against other words than the desk put" with scenario
     expect answer(desk, "A1 rejected").stdout.starts_with("A1 decided: rejected in decision 2\n")
   })
 }
+
+test "an open desk stops if its minutes have gone, and doesn't start the sitting again"
+    with scenarios {
+  at_desk(() => {
+    desk = open_desk()
+    _ = answer(desk, "A2 adopted")
+    expect answer(desk, "A1 adopted").stdout.contains("A3 fallen")
+    remove_file("minutes")
+    expect answer(desk, "A3 withdrawn") == stopped("minutes: no such file or folder")
+    expect read_file("minutes") is none
+  })
+}

@@ -138,11 +138,18 @@ fn announce_result(edit business: Business, edit minutes: Minutes, file: cli.Fil
   // Nothing is announced until it's safely on disk.
   claim before io.write_stdout(_) { io.update returned _ }
 
+  // Minutes that the desk has seen are only ever added to, and never begun again.
+  claim if succeeds and not (old minutes).text.is_empty() {
+    last add_result(_, _, _, saved, _, _) returned _
+      and saved is some(kept)
+      and minutes.text.starts_with(kept)
+  }
+
   // It prints the line of each amendment that the result settled, and then the next question.
   claim if succeeds {
     last add_result(_, _, _, saved, said, _) returned changed
       and said == typed
-      and was_entered(saved, typed, changed, minutes.sitting)
+      and was_entered(saved else [], typed, changed, minutes.sitting)
       and io.printed() == printout(report.news(minutes.sitting, changed))
   }
 
@@ -155,7 +162,7 @@ fn announce_result(edit business: Business, edit minutes: Minutes, file: cli.Fil
 
     // This comes after the minutes are read, so it has any amendment that another desk put in them.
     business.catch_up()
-    changed = add_result(business, edit minutes, file, saved else [], typed, put)
+    changed = add_result(business, edit minutes, file, saved, typed, put)
     copy minutes.text.bytes
   })
 
@@ -167,19 +174,19 @@ fn add_result(
   business: Business,
   edit minutes: Minutes,
   file: cli.File,
-  saved: [u8],
+  saved: [u8]?,
   typed: Str,
   put: Question?,
 ) -> List<Size> {
   // Whoever saved it, nothing in the file is lost or changed.
-  claim if succeeds { minutes.text.starts_with(saved) }
+  claim if succeeds { minutes.text.starts_with(saved else []) }
 
   // The result is judged by the sheet and the rules that are given, whatever the desk had before.
   claim if succeeds { minutes.sitting.agenda == business.agenda }
   claim if succeeds { minutes.sitting.rules == business.rules }
-  claim if succeeds { was_entered(saved, typed, result, minutes.sitting) }
+  claim if succeeds { was_entered(saved else [], typed, result, minutes.sitting) }
 
-  text = saved.utf8() else fail io.error(file.path(), :not_utf8)
+  text = (saved else []).utf8() else fail io.error(file.path(), :not_utf8)
   is_current = text == minutes.text
     and minutes.sitting.agenda == business.agenda
     and minutes.sitting.rules == business.rules

@@ -54,4 +54,5 @@
   again if its twin was rejected, or was an adopted insertion and `rival_insertion` is `stands`. Else it
   stays fallen, as competing or as a rival insertion. A proposal that it amends, and that had fallen
   as identical too, goes the same way. Nothing else is ever revived.
-- `vote` creates the minutes with the first result. `status` refuses minutes that don't exist.
+- `vote` creates the minutes with the first result. `status` refuses minutes that don't exist, and an
+  open desk stops if minutes that it has seen are moved or removed.

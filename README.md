@@ -85,7 +85,8 @@ that has amendments pending isn't identical to anything yet.
 - A result adds to the minutes and keeps all that they held. Read back with the same sheet and rules,
   they give the very same sitting.
 - `vote` announces a result only once it's saved. It then prints a line for that amendment, one for
-  each amendment that the result dropped, and the next question.
+  each amendment that the result dropped, and the next question. A desk that has seen the minutes
+  announces no result if their file is missing.
 
 **Where the proofs stop.** They cover calls that return, so they don't rule out a crash. They trust
 the standard library to save a file whole, and to make desks take turns. They start from the entries

@@ -153,12 +153,14 @@ fn announce_result(edit business: Business, edit minutes: Minutes, file: cli.Fil
       and io.printed() == printout(report.news(minutes.sitting, changed))
   }
 
-  put = minutes.next_question()
+  (put, is_begun) = (minutes.next_question(), not minutes.text.is_empty())
   var changed = List<Size>()
   io.update(file.path(), saved => {
     claim if succeeds {
       result == minutes.text.bytes and result.starts_with(saved else [])
     }
+
+    if is_begun and saved is none { fail io.error(file.path(), :missing) }
 
     // This comes after the minutes are read, so it has any amendment that another desk put in them.
     business.catch_up()

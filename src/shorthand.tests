@@ -47,3 +47,7 @@ test "a mistake is reported with its line, and what was expected" {
 }
 
 expect read_sheet("A1 p1 l1 w1 strike \"\u{1b}[2J\"") fails BadLine { line_number: 1, .. }
+
+test "a sheet with old Mac line endings isn't read as one long comment" {
+  expect read_sheet("# Bill\rA1 p1 l1 w1 strike \"a\"\r") fails BadLine { line_number: 1, .. }
+}

@@ -42,6 +42,11 @@ class SheetTest(unittest.TestCase):
                 read_sheet(f"# Bill\n{line}\nnonsense\n")
             self.assertEqual(caught.exception.line_number, 2)
 
+    def test_a_comment_hides_no_entry(self):
+        for line_break in "\r\v\f\x85\u2028\u2029":
+            with self.subTest(line_break), self.assertRaises(SheetError):
+                read_sheet(f"# Bill{line_break}{SHEET}")
+
     def test_refuses_to_write_what_would_not_read_back(self):
         for change in [{"id": "# A1"}, {"affected": "a\nb"}, {"inserted": "a  b"}]:
             with self.subTest(change), self.assertRaises(ValueError):

@@ -94,6 +94,16 @@ test "the readers agree on every quote of one or two pieces" {
   }
 }
 
+test "the readers agree on every comment that ends in one or two pieces" {
+  set_time_limit(120s)
+  for first in pieces + ["\u{b}", "\u{2029}"] {
+    for second in pieces {
+      expect_agreement("# Bill{first}{second}")
+      expect_agreement("# Bill{first}{second}\n{sheet}")
+    }
+  }
+}
+
 test "each field that differs is named" {
   var entries = shorthand.read_sheet(sheet)
   entries[1].parent = none

@@ -376,3 +376,40 @@ test "an open desk stops if its minutes have gone, and doesn't start the sitting
     expect read_file("minutes") is none
   })
 }
+
+// All that Unicode counts as a line break, so all that an editor may show as one.
+const line_breaks: List<Text> = [
+  "\n",
+  "\r\n",
+  "\r",
+  "\u{b}",
+  "\u{c}",
+  "\u{85}",
+  "\u{2028}",
+  "\u{2029}",
+]
+
+test "whatever ends a comment, the line after it is read or refused, and never lost"
+    with scenarios {
+  comment = "# Tuesday" + line_breaks[each(0..line_breaks.size)]
+  is_read = comment.ends_with("\n")
+  at_desk(() => {
+    expect run_command(vote_command, input: "{comment}A2 adopted").exit_code
+      == if is_read { 0 } else { 1 }
+    expect run_command(vote_command, input: "A4 withdrawn").exit_code == 0
+    status = run_command(status_command)
+    for name in ["sheet", "rules", "minutes"] {
+      text = read_file(name) else panic("no {name}")
+      (earlier, some(last)) = text.trim_end().cut_last('\n') else panic("{name} has one line")
+      write_file(name, "{earlier}\n{comment}{last}")
+      run = run_command(status_command)
+      if is_read {
+        expect run == status
+      } else {
+        expect run.exit_code == 2 and run.stderr.starts_with("amendments: {name}: line ")
+      }
+
+      write_file(name, text)
+    }
+  })
+}

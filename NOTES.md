@@ -32,6 +32,8 @@
   passage's last line, are compared with other entries' quotes. A passage on one line may not have
   fewer words than are quoted.
 - Only spaces and tabs separate words. A no-break space is part of a word, or a word by itself.
+- A line ends with LF or CR LF. A comment that runs on past a lone CR, a form feed or another of
+  Unicode's line breaks is refused, in every file and at the prompt, since it could hide a line.
 - An id has ASCII letters, digits and `. _ / -`, and begins with a letter or a digit. Ids and words
   are case-sensitive. A number has up to nine digits. An entry may have no control characters.
 - A parent may be listed after its amendments. Ties in the voting order keep the sheet's order.

@@ -49,13 +49,16 @@ _ENTRY = re.compile(
 # Control characters, line separators and changes of direction could disguise a question.
 _UNPRINTABLE = re.compile("[\x00-\x1f\x7f-\x9f\u2028-\u202e\u2066-\u2069]")
 
+# An editor may start a new line at any of these breaks, so a comment mustn't run on past one.
+_COMMENT = re.compile("#[^\r\v\f\x85\u2028\u2029]*.?")
+
 
 def read_sheet(text):
     """Returns the entries in the sheet's order, or raises SheetError for the first bad line."""
     entries = []
     for number, written in enumerate(re.split(r"\r?\n", text.removeprefix("\ufeff")), start=1):
         line = re.sub(r"[ \t]+", " ", written).strip(" ")
-        if not line or line.startswith("#"):
+        if not line or _COMMENT.fullmatch(line):
             continue
         entry = _read_entry(line)
         if entry is None:

@@ -87,9 +87,16 @@ proof fn ending_one_line(line: [u8]) {
     prove line == rest + "\r"
     prove line.line_list() == [line] and (line + "\n").line_list() == [rest]
     only_a_comment_ends_in_cr(rest)
+    prove is_comment(tidied(line))
+    a_comment_may_be_cut(tidied(line), tidied(rest))
   } else {
     prove line.line_list() == [line] and (line + "\n").line_list() == [line]
   }
+}
+
+proof fn a_comment_may_be_cut(comment: [u8], start: [u8]) {
+  require is_comment(comment), start.is_prefix_of(comment)
+  claim start.size == 0 or is_comment(start)
 }
 
 proof fn only_a_comment_ends_in_cr(rest: [u8]) {

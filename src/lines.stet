@@ -50,7 +50,13 @@ pub spec fn tidied(line: [u8]) -> [u8] {
 
 // What `numbered` keeps, given the lines as they're written.
 pub spec fn kept(written: [[u8]]) -> [[u8]] {
-  written.map(line => tidied(line)).filter(line => line.size > 0 and line[0] != '#')
+  written.map(line => tidied(line)).filter(line => line.size > 0 and not is_comment(line))
+}
+
+spec fn is_comment(line: [u8]) -> Bool {
+  line.size > 0
+    and line[0] == '#'
+    and every each in line_breaks { not line[..line.size - 1].contains(each) }
 }
 
 pub spec fn kept_lines(text: [u8]) -> [[u8]] { kept(unmarked(text).line_list()) }
@@ -78,4 +84,14 @@ pub fn tidy(line: Str) -> Text {
   line.replace("\t", " ").split(' ').filter(part => not part.is_empty()).join(" ")
 }
 
-pub fn is_skipped(line: Str) -> Bool { line.is_empty() or line.starts_with("#") }
+// Only LF ends a line here, but an editor may start a new one at any of these.
+const line_breaks: List<Text> = ["\r", "\u{b}", "\u{c}", "\u{85}", "\u{2028}", "\u{2029}"]
+
+// What follows a break doesn't look like part of a comment, so that line is left to be refused. Its
+// last byte hides nothing, and may be the CR of a file that lacks its last LF.
+pub fn is_skipped(line: Str) -> Bool {
+  claim result == (line.size == 0 or is_comment(line))
+
+  if not line.starts_with("#") { return line.is_empty() }
+  not line_breaks.any(each => line.bytes[..line.size - 1].contains(each))
+}

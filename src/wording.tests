@@ -27,3 +27,13 @@ test "insertions at one place follow each other, and a wider change replaces wha
   expect after_adopting(insertions) == "a y x b c"
   expect after_adopting([insertions[0], `w2 strike "b"`, `w1 strike "a b" insert "z"`]) == "z c"
 }
+
+test "a great many changes are applied without comparing each with every other" {
+  count = 200_000
+  changes = List.filled_by(count, at => {
+    word = (1, 1, 2 * (count - at))
+    Change { span: Span { first: word, last: word }, wording: "x" }
+  })
+
+  expect amended("a ".repeat(count).trim(), changes) == "x ".repeat(count).trim()
+}

@@ -113,4 +113,5 @@ falls, wordings and late amendments.
 **Checked on every run:** that the minutes fit the sheet and the rules.
 
 With 20,000 amendments, `order` and `status` take about a second, and so do a thousand results. The
-time for `order` and `status` grows with the square of the sheet's size.
+time for `order` and `status` grows with the square of the sheet's size. It's longest when they all
+amend one parent and are adopted: `status` then takes about three seconds for 9,000.

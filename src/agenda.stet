@@ -5,7 +5,7 @@ import ./entry { Entry, Place, is_well_formed }
 import ./lines { Problem }
 import ./quotes
 import ./rules { Order, Rules }
-import ./span { Span, is_span_of }
+import ./span { Span, is_span_of, negated }
 
 // `parent` is a position in the agenda.
 pub data Amendment { entry: Entry, span: Span, parent: Size? }
@@ -218,5 +218,3 @@ fn ranks_by(entries: [Entry], order: Order) -> List<Size> {
   prove every at, rank in ranks { rank < sorted.size and sorted[rank] == at }
   ranks
 }
-
-fn negated(point: span.Point) -> span.Point { (-point.0, -point.1, -point.2) }

@@ -188,6 +188,7 @@ fn Sitting.reconsider_ancestors(edit self, at: Size) {
     invariant if (old self).has_no_repeat(@parent(at)) { @has_no_repeat(@parent(current)) }
 
     @reconsider(parent)
+    if @standings[parent] == :pending { return }
     current = parent
   }
 }

@@ -84,6 +84,9 @@ pub spec fn ends_of(entry: Entry) -> ((Int, Int, Int), (Int, Int, Int)) {
 
 fn point(place: Place) -> Point { (place.page, place.line, 2 * place.word) }
 
+// As a key, this sorts later points first.
+pub fn negated(at: Point) -> Point { (-at.0, -at.1, -at.2) }
+
 pub fn Span.is_gap(self) -> Bool { @first.2 % 2 == 1 }
 
 // Sitting's claims speak of spans. This says what they mean for the entries on the sheet.

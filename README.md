@@ -72,7 +72,8 @@ that has amendments pending isn't identical to anything yet.
 - After an adoption, nothing that overlaps it stays pending or is voted on, unless one of the two
   `stands` rules for adoptions says so.
 - No question is put twice, except a rejected one when `identical_to_rejected` is `stands`. A proposal
-  that would repeat one falls as soon as it has no amendments pending.
+  that would repeat one falls as soon as it has no amendments pending. One that falls as identical
+  takes no pending amendment with it.
 - An amendment affects just the words that its place and its quote, or its `thru`, name.
 - The voting order has each entry exactly once, before the parent that it names. Amendments to the same
   text are in the order that the rules give, and ties are as on the sheet.

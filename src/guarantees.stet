@@ -46,6 +46,12 @@ spec fn Sitting.is_accounted_for(self, at: Size) -> Bool {
   }
 }
 
+spec fn Sitting.fell_with_a_copy(self, at: Size) -> Bool {
+  @standings[at] is :fallen(:with_parent, _)
+    and @agenda.amendments[at].parent is some(parent)
+    and @standings[parent] is :fallen(:overtaken(:identical), _)
+}
+
 spec fn Sitting.is_true_reason(self, at: Size, relation: Relation, decision: Decision) -> Bool {
   if decision.amendment >= @standings.size { return false }
   own = @agenda.amendments[at]

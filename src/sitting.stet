@@ -52,6 +52,9 @@ pub type Sitting {
   // Nothing stops being pending except by a recorded decision, and each fall's reason is true.
   claim every at in 0..@standings.size { @is_accounted_for(at) }
 
+  // Nobody loses the chance to amend a proposal because it began as a copy of another.
+  claim every at in 0..@standings.size { not @fell_with_a_copy(at) }
+
 pub fn Sitting.new(take agenda: Agenda, rules: Rules) -> Sitting {
   claim result.agenda == old agenda and result.rules == rules and result.decisions.is_empty()
   claim result.standings.all(standing => standing == :pending)
@@ -227,7 +230,7 @@ fn Sitting.overtaken_by(self, at: Size, decision: Decision) -> Relation? {
   require at < @standings.size and decision.amendment < @standings.size
   claim if result is some(relation) { @is_true_reason(at, relation, decision) }
   claim if result is none { can_follow(@agenda, @rules, at, decision) }
-  claim if @is_answered_by(at, decision) and not @is_waiting(at) { result == :identical }
+  claim (result == :identical) == (@is_answered_by(at, decision) and not @is_waiting(at))
 
   own = @agenda.amendments[at]
   other = @agenda.amendments[decision.amendment]

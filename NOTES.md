@@ -9,6 +9,20 @@
 - **How may a quote be shortened?** With `thru`, by `...` or `…` standing alone, or by stopping short.
   Any other form, such as `first...last`, is read as words, and may have the sheet refused. If the
   clerks always write the dots, refusing a quote that stops short would catch more wrong `thru` places.
+- **Should dots without `thru` be refused?** They're read as a word of the bill. So if a clerk leaves
+  `thru` out of `strike "The Minister ... by order."`, it strikes five words, and what's nested in the
+  real passage is still put. Refusing it would catch that, but a bill's own `...` would need `thru`.
+- **What if an amendment arrives after its parent's vote?** `vote` and `status` refuse the minutes until
+  it's taken off the sheet, or that vote is taken back. It could be listed as out of order instead, but
+  SPEC.md allows only four standings.
+- **May an entry be changed or removed once it has fallen?** The minutes hold only the questions that
+  were decided or withdrawn, so such an edit isn't noticed, and may make the entry pending again.
+  Recording each fall would catch that, but would change the format of the minutes.
+- **Should a question mark the quotes inside its words?** It prints them as they are, so striking
+  `a" and insert "b` reads the same as striking `a` and inserting `b`. Doubling them, as the sheet does,
+  would tell the two apart, but saved minutes that have such a quote would then be refused.
+- **Are words that only look the same identical?** Not now: they're compared byte for byte, so straight
+  and curly apostrophes differ, and so do two encodings of `í`. Both proposals may then be put.
 - **Is a withdrawal a "recorded decision"?** It's taken to be one. It gets a number in the minutes,
   and pending amendments to the withdrawn one fall by it. Nothing else does.
 - **Which fields are compared?** Both readings are met: the old reader's fields with the new one's,
@@ -23,6 +37,7 @@
 5. A result that was announced is never lost or changed, and one that's refused changes nothing.
 6. The new reader gets the same entries from a sheet as the old one did.
 7. No question is put twice, unless the rules let a rejected proposal be put again.
+8. A vote is never recorded against other words than the desk put.
 
 ## Other rules
 - A sheet is refused whole if it repeats an id, names a missing parent, has a circle of parents, goes
@@ -51,7 +66,8 @@
   shown is taken if that question is the next, since another desk may have put it.
 - Late amendments may be added to the sheet, and count from the next result, as if they had always
   been there. So one may fall at once by an earlier decision. One to a parent that's been voted on
-  makes the minutes be refused, unless it would have fallen before that vote.
+  makes the minutes be refused, unless it would have fallen before that vote. So does one that
+  revives an amendment to such a parent.
 - A proposal that fell as identical is no longer so once it has a late amendment pending. It's pending
   again if its twin was rejected, or was an adopted insertion and `rival_insertion` is `stands`. Else it
   stays fallen, as competing or as a rival insertion. A proposal that it amends, and that had fallen

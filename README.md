@@ -16,7 +16,8 @@ and tmp/main.foreign, which has to stay beside it.
 
 - `compare` reads the sheet with both readers and names each field that differs. It also checks that
   the new reader understands what the Python module writes.
-- `order` lists the amendments in voting order, each with those that it overlaps.
+- `order` lists the amendments in voting order, each with those that it overlaps. It compares them as
+  the sheet has them, so two that it calls identical may yet be amended apart.
 - `vote` takes results as they're typed, one to a line: an id, and `adopted`, `rejected` or
   `withdrawn`. A vote has to be on the next question, but any pending amendment may be withdrawn.
   Ctrl-D stops it, and running it again carries on. Several desks may share the minutes.
@@ -30,7 +31,8 @@ The `vote` above ends with:
     Next question: A5: page 4, line 1, word 1 through page 4, line 6, word 9, strike "The Minister ... by order."
 
 The minutes are plain text. To take back the last result, delete its line. The exit code is 1 if a
-result was refused or the readers differ, and 2 for a bad file or command line.
+result was refused or the readers differ, and 2 for a bad file or command line, or if the minutes or
+the output can't be written.
 
 ## The sheet
 Each line is an entry. In every file, blank lines and lines that begin with # are skipped.
@@ -113,6 +115,6 @@ falls, wordings and late amendments.
 
 **Checked on every run:** that the minutes fit the sheet and the rules.
 
-With 20,000 amendments, `order` and `status` take about a second, and so do a thousand results. The
-time for `order` and `status` grows with the square of the sheet's size. It's longest when they all
-amend one parent and are adopted: `status` then takes about three seconds for 9,000.
+With 20,000 amendments, `order` and `status` take a second or two, and so do a thousand results. The
+time for `order` and `status` grows with the square of the sheet's size. If they all amend one parent
+and are adopted, `status` takes about three seconds for 9,000.

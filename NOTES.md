@@ -1,32 +1,12 @@
 # Notes
 
 ## Open questions
-- **What are the chamber's rules?** SPEC.md says that they're supplied, and gives none. So they're a
-  file of five settings, none of which has a default. A chamber with other kinds of rule, such as
-  "of two adopted rivals the last one wins", needs a new setting.
-- **What is the clerks' shorthand?** No sample was given, so README.md defines one. It has a word
-  number beside the page and the line, since overlaps can't be found without it or the bill's text.
-- **How may a quote be shortened?** With `thru`, by `...` or `…` standing alone, or by stopping short.
-  Any other form, such as `first...last`, is read as words, and may have the sheet refused. If the
-  clerks always write the dots, refusing a quote that stops short would catch more wrong `thru` places.
 - **Should dots without `thru` be refused?** They're read as a word of the bill. So if a clerk leaves
   `thru` out of `strike "The Minister ... by order."`, it strikes five words, and what's nested in the
   real passage is still put. Refusing it would catch that, but a bill's own `...` would need `thru`.
 - **What if an amendment arrives after its parent's vote?** `vote` and `status` refuse the minutes until
   it's taken off the sheet, or that vote is taken back. It could be listed as out of order instead, but
   SPEC.md allows only four standings.
-- **May an entry be changed or removed once it has fallen?** The minutes hold only the questions that
-  were decided or withdrawn, so such an edit isn't noticed, and may make the entry pending again.
-  Recording each fall would catch that, but would change the format of the minutes.
-- **Should a question mark the quotes inside its words?** It prints them as they are, so striking
-  `a" and insert "b` reads the same as striking `a` and inserting `b`. Doubling them, as the sheet does,
-  would tell the two apart, but saved minutes that have such a quote would then be refused.
-- **Are words that only look the same identical?** Not now: they're compared byte for byte, so straight
-  and curly apostrophes differ, and so do two encodings of `í`. Both proposals may then be put.
-- **Is a withdrawal a "recorded decision"?** It's taken to be one. It gets a number in the minutes,
-  and pending amendments to the withdrawn one fall by it. Nothing else does.
-- **Which fields are compared?** Both readings are met: the old reader's fields with the new one's,
-  and each amendment's fields with the others'.
 
 ## Rules that must always hold
 1. An amendment is never put to a vote while an amendment to it is waiting.
@@ -40,12 +20,20 @@
 8. A vote is never recorded against other words than the desk put.
 
 ## Other rules
+- The chamber's rules are README.md's five settings, none of which has a default, and the shorthand is
+  the one that it defines.
+- Fields are compared in both senses: the old reader's with the new one's, and each amendment's with
+  the others'.
 - A sheet is refused whole if it repeats an id, names a missing parent, has a circle of parents, goes
   beyond `max_degree`, misquotes a parent, or quotes two different words at one place. An amendment
   that's out of order doesn't fall, since no decision would stand behind that.
+- With `thru`, a quote is shortened only by `...` or `…` standing alone, or by stopping short. Any other
+  form, such as `first...last` or `. . .`, is read as words, and may have the sheet refused.
 - With `thru`, the words before a quote's first dots, and those after its last that are on the
   passage's last line, are compared with other entries' quotes. A passage on one line may not have
   fewer words than are quoted.
+- Words are compared byte for byte, so those that only look the same aren't identical.
+- A question prints the quotes inside its words as they are, and doesn't double them as the sheet does.
 - Only spaces and tabs separate words. A no-break space is part of a word, or a word by itself.
 - A line ends with LF or CR LF. A comment that runs on past a lone CR, a form feed or another of
   Unicode's line breaks is refused, in every file and at the prompt, since it could hide a line.
@@ -56,6 +44,10 @@
 - Two entries that get the same text by striking different spans are nested or competing, and not
   identical.
 - An insertion that's amended down to nothing is still put, and counts as an insertion if adopted.
+- A withdrawal is a recorded decision. It gets a number in the minutes, and pending amendments to the
+  withdrawn one fall by it. Nothing else does.
+- An entry that has fallen may be corrected or removed, and is judged as the sheet now has it, so it may
+  be pending again. The results in the minutes still have to fit that sheet.
 - An adopted amendment stays listed as decided, whatever then happens to its parent.
 - Each line of the minutes has the question as it was put. Minutes are refused if the sheet now gives
   another question, or if a rule about what falls has changed. `order` and `max_degree` may change.

@@ -49,6 +49,9 @@ Each line is an entry. In every file, blank lines and lines that begin with # ar
   around it, stands for words left out, and a quote without them may stop short. **A strike that
   runs past the end of its line needs `thru`,** and `after` quotes words from one line only.
 - A word is whatever stands between spaces, with its punctuation. Inside quotes, `""` is a quote.
+- Words are compared byte for byte. **Straight and curly apostrophes differ,** so a proposal to insert
+  `Minister's` isn't identical to one to insert `Minister’s`, and both may be put. The same goes for
+  two encodings of an accent.
 
 ## The rules
 An amendment to an amendment always comes before its parent. Among amendments to the same text, an

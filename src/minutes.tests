@@ -73,6 +73,17 @@ test "a late amendment joins the sitting, and may fall by an earlier decision" {
     == "L fallen: it competes with A, which was adopted in decision 2"
 }
 
+test "an entry that has fallen may be corrected or removed" {
+  fallen = `B p1 l1 w1 strike "a"`
+  expect reopen(saved).sitting.standings[2] == :fallen(:overtaken(:competing), 1)
+
+  corrected = reopen(saved, sheet.replace(fallen, `B p1 l1 w2 strike "b"`))
+  expect report.status(corrected.sitting)[2] == `B pending: page 1, line 1, word 2, strike "b"`
+
+  removed = reopen(saved, sheet.replace(fallen, ""))
+  expect removed.sitting.standings == [:decided(0), :decided(1), :pending]
+}
+
 test "minutes that don't fit the sheet or the rules are refused" {
   expect complaint(saved, sheet.replace("y: z", "w"))
     == "2: going by the sheet, this would be `A1 adopted: in A, word 1, strike \"x\" and insert \"w\"`"

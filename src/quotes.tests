@@ -58,6 +58,8 @@ test beside_others {
   `p1 l1 w1 thru p2 l5 w2 strike "a b d ... y"`     => "A and C quote different words at p1 l1 w3"
   `p1 l1 w2 thru p1 l1 w3 strike "nothing like"`    => "A and C quote different words at p1 l1 w2"
   `p1 l1 w1 thru p2 l5 w1 strike "a ... y"`         => "B and C quote different words at p2 l5 w1"
+  `p1 l1 w2 thru p2 l5 w2 strike "b...y"`           => "A and C quote different words at p1 l1 w2"
+  `p1 l1 w2 thru p2 l5 w2 strike "b . . . y"`       => "A and C quote different words at p1 l1 w3"
   `p1 l1 w1 thru p1 l1 w2 strike "a b c"`           => "C quotes more words than its passage has"
 }
 

@@ -48,3 +48,8 @@ test "each amendment is listed once, and each fall is explained" {
 }
 
 expect next_question(Sitting.new(agenda_of(""), usual_rules)) == "No question remains."
+
+test "a question prints the quotes inside its words as they are" {
+  sitting = Sitting.new(agenda_of(`A p1 l1 w1 strike "the ""Act""" insert """Law"""`), usual_rules)
+  expect question(sitting, 0) == `page 1, line 1, word 1, strike "the "Act"" and insert ""Law""`
+}

@@ -89,3 +89,13 @@ test "rejecting a proposal as amended doesn't reject its original wording" {
   sitting.enter("B", :rejected)
   expect sitting.standing("C") == :pending
 }
+
+test "words that only look the same aren't identical" {
+  (one, other) = each(("Minister's", "Minister’s"), ("r\u{ed}o", "ri\u{301}o"))
+  var sitting = sitting_of("""
+    A p1 l1 w1 strike "a" insert "{one}"
+    B p1 l1 w1 strike "a" insert "{other}"
+    """)
+  sitting.enter("A", :rejected)
+  expect sitting.standing("B") == :pending
+}

@@ -413,3 +413,83 @@ test "whatever ends a comment, the line after it is read or refused, and never l
     }
   })
 }
+
+const shortened = `A1 p4 l1 w1 strike "The Minister ... by order."`
+const inside_it = `A2 p4 l3 w2 strike "may" insert "shall"`
+
+fn needs_thru(id: Str) -> CommandResult {
+  stopped("sheet: {id} has dots in the words that it strikes, so it needs `thru`")
+}
+
+test "the chamber isn't asked to amend a shortened passage that it has just struck" with scenarios {
+  with_thru = """
+    The minutes have 0 decisions.
+    Next question: A1: page 4, line 1, word 1 through page 4, line 6, word 9, strike "The Minister ... by order."
+    A1 decided: adopted in decision 1
+    A2 fallen: it is nested in A1, which was adopted in decision 1
+    No question remains.
+    """
+
+  at_desk(() => {
+    write_file("rules", rules_file.replace("narrower_first", "wider_first"))
+    write_file("sheet", "{shortened}\n{inside_it}")
+    expect run_command(vote_command, input: "A1 adopted\n") == needs_thru("A1")
+    expect read_file("minutes") is none
+    expect run_command("compare sheet")
+      == CommandResult { stdout: "Both readers agree on 2 entries.\n" }
+
+    replace_in("sheet", "w1 strike", "w1 thru p4 l6 w9 strike")
+    expect run_command(vote_command, input: "A1 adopted\n")
+      == CommandResult { stdout: "{with_thru}\n" }
+  })
+}
+
+test "each command refuses dots without `thru`, however they're written" with scenarios {
+  (line, refusal) = each(
+    (`A3 p5 l1 w1 strike "The Minister…by order." insert "The Agency decides."`, needs_thru("A3")),
+    (`B4 p5 l1 w1 strike "The Minister . . . by order."`, needs_thru("B4")),
+    (
+      `B7 p4 l1 w1 after "The Minister ... by order." insert "The order is public."`,
+      stopped("sheet: B7 has dots in its `after`: quote only the words just before the insertion"),
+    ),
+  )
+  at_desk(() => {
+    write_file("sheet", inside_it)
+    expect run_command(vote_command, input: "A2 rejected").exit_code == 0
+    write_file("sheet", "{inside_it}\n{line}")
+    for command in ["order sheet rules", vote_command, status_command] {
+      expect run_command(command) == refusal
+    }
+  })
+}
+
+test "an open desk stops at dots without `thru`, and doesn't record the result" with scenarios {
+  at_desk(() => {
+    desk = open_desk()
+    _ = answer(desk, "A2 rejected")
+    before = read_file("minutes")
+    write_file("sheet", "{sheet}\nA5 p5 l1 w1 strike \"The Minister...by order.\"")
+    expect answer(desk, each("A1 adopted", "A4 withdrawn", "A9 adopted")) == needs_thru("A5")
+    expect read_file("minutes") == before
+  })
+}
+
+test "dots may be inserted, struck from a parent, or struck from the bill with `thru`"
+    with scenarios {
+  dotted = """
+    C1 p1 l2 w1 after "U.S.A." insert "on the ... day"
+    C2 to C1 p1 l2 w3 strike "..." insert "first"
+    C3 p2 l1 w1 thru p2 l1 w3 strike "Salaries ...... $500"
+    """
+
+  expected = """
+    1. C2: in C1, word 3, strike "..." and insert "first"
+    2. C1: page 1, line 2, word 1, after "U.S.A." insert "on the ... day"
+    3. C3: page 2, line 1, word 1 through page 2, line 1, word 3, strike "Salaries ...... $500"
+    """
+
+  at_desk(() => {
+    write_file("sheet", dotted)
+    expect run_command("order sheet rules") == CommandResult { stdout: "{expected}\n" }
+  })
+}

@@ -2,6 +2,7 @@
 // no logic with the program: it keeps the text as cells, and works everything out afresh each time.
 import random { Rng }
 import ./agenda { Agenda }
+import ./lines { Problem }
 import ./minutes { Minutes }
 import ./report
 import ./rules { Fate, Order, Rules }
@@ -296,6 +297,25 @@ test "so do a thousand fixed ones, which between them end in every way" {
 
   expect endings.keys().sorted().join(" ")
     == "adopted competing identical nested rejected rival_insertion wider with_parent withdrawn"
+}
+
+test "if a shortened passage of the bill loses its `thru`, that's the complaint" (seed: u64) {
+  var rng = random.new(seed)
+  model = random_model(edit rng)
+  for at, draft in model.drafts {
+    (start, some(rest)) = draft.written.cut_text(" thru ") else continue
+    (_, some(words)) = rest.cut_text(" strike ") else panic("only a strike has `thru`")
+    if draft.parent is not none or not words.contains("...") { continue }
+
+    var slipped = copy model
+    slipped.drafts[at].written = "{start} strike {words}"
+    _ = slipped.agenda() catch Problem(problem) {
+      expect problem.message == "A{at} has dots in the words that it strikes, so it needs `thru`"
+      continue
+    }
+
+    panic("accepted {slipped.drafts[at].written}")
+  }
 }
 
 // The same results, as if the late amendment had been on the sheet all along.

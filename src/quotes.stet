@@ -3,6 +3,14 @@
 import ./entry { Entry, Place }
 import ./lines { Problem }
 
+// Dots leave out words of the bill, and without `thru` nothing says how many.
+pub spec fn hides_its_end(entry: Entry) -> Bool {
+  quote = entry.affected
+  entry.parent is none
+    and entry.thru is none
+    and (quote.contains("...") or quote.contains("…") or quote.contains(". . ."))
+}
+
 // An amendment to an amendment has to affect words that its parent inserts.
 pub fn check_against_parent(entry: Entry, parent: Entry) {
   claim succeeds == quotes_parent(entry, parent)

@@ -66,3 +66,52 @@ test beside_others {
 test "without `thru`, dots are a word like any other" {
   expect beside_others(`p1 l1 w2 strike "... c"`) == "A and C quote different words at p1 l1 w2"
 }
+
+// What a quote is drawn from. The longer pieces make dots, and near misses, common.
+table Piece      | written: Str {
+  letter         | "a"
+  stop           | "."
+  two_stops      | ".."
+  spaced_stop    | ". "
+  spaced_stops   | ". ."
+  ellipsis       | "…"
+  space          | " "
+  tab            | "\t"
+  no_break_space | "\u{a0}"
+}
+
+// An ellipsis, or three stops that are all joined, or all have spaces or tabs between them.
+fn shows_dots(quote: Str) -> Bool {
+  between_stops = quote.split('.').list()
+  for at in 2..between_stops.size - 1 {
+    gaps = between_stops[at - 1..=at]
+    if gaps.all(gap => gap.is_empty()) { return true }
+    if gaps.all(gap => not gap.is_empty() and gap.trim().is_empty()) { return true }
+  }
+
+  quote.char_list().has('…')
+}
+
+test "dots are refused just where the bill is quoted without `thru`" (pieces: [Piece; 4]) {
+  quote = pieces.map(piece => piece.written).join("")
+  if quote.trim().is_empty() { return }
+
+  (strike, after) = if shows_dots(quote) {
+    (
+      "A has dots in the words that it strikes, so it needs `thru`",
+      "A has dots in its `after`: quote only the words just before the insertion",
+    )
+  } else {
+    ("accepted", "accepted")
+  }
+
+  expect complaint("A p1 l1 w1 strike \"{quote}\"") == strike
+  expect complaint("A p1 l1 w1 after \"{quote}\" insert \"x\"") == after
+  expect complaint("""
+    A p1 l1 w1 thru p1 l2 w9 strike "{quote}" insert "{quote}"
+    A1 to A p1 l1 w1 strike "{quote}"
+    A2 to A p1 l1 w1 after "{quote}" insert "x"
+    B p2 l1 w1 strike "b" insert "{quote}"
+    """)
+    == "accepted"
+}

@@ -1,9 +1,6 @@
 # Notes
 
 ## Open questions
-- **Should dots without `thru` be refused?** They're read as a word of the bill. So if a clerk leaves
-  `thru` out of `strike "The Minister ... by order."`, it strikes five words, and what's nested in the
-  real passage is still put. Refusing it would catch that, but a bill's own `...` would need `thru`.
 - **What if an amendment arrives after its parent's vote?** `vote` and `status` refuse the minutes until
   it's taken off the sheet, or that vote is taken back. It could be listed as out of order instead, but
   SPEC.md allows only four standings.
@@ -18,6 +15,8 @@
 6. The new reader gets the same entries from a sheet as the old one did.
 7. No question is put twice, unless the rules let a rejected proposal be put again.
 8. A vote is never recorded against other words than the desk put.
+9. No question is put, and no result recorded, from a sheet on which an amendment to the bill has dots
+   and no `thru`.
 
 ## Other rules
 - The chamber's rules are README.md's five settings, none of which has a default, and the shorthand is
@@ -27,6 +26,8 @@
 - A sheet is refused whole if it repeats an id, names a missing parent, has a circle of parents, goes
   beyond `max_degree`, misquotes a parent, or quotes two different words at one place. An amendment
   that's out of order doesn't fall, since no decision would stand behind that.
+- Dots without `thru` have the sheet refused even if their entry has been decided or has fallen. Adding
+  `thru` changes the question, so a result that's recorded for that entry has to be taken back too.
 - With `thru`, a quote is shortened only by `...` or `…` standing alone, or by stopping short. Any other
   form, such as `first...last` or `. . .`, is read as words, and may have the sheet refused.
 - With `thru`, the words before a quote's first dots, and those after its last that are on the

@@ -48,6 +48,12 @@ Each line is an entry. In every file, blank lines and lines that begin with # ar
 - `thru` gives a passage's last word, and its quote may be shortened: `...` or `…`, with spaces
   around it, stands for words left out, and a quote without them may stop short. **A strike that
   runs past the end of its line needs `thru`,** and `after` quotes words from one line only.
+- In an amendment to the bill, a `strike` that has dots and no `thru` has the sheet refused, and so
+  does an `after` that has dots: quote only the words just before the insertion. Dots are `...`, `…` or
+  `. . .` anywhere in the affected words, even joined to a word. So a bill's own dots can be struck only
+  by using `thru`, and can't be quoted in an `after`.
+- **A missing `thru` can't be noticed in a quote without dots.** The entry then strikes just as many
+  words as it quotes.
 - A word is whatever stands between spaces, with its punctuation. Inside quotes, `""` is a quote.
 - Words are compared byte for byte. **Straight and curly apostrophes differ,** so a proposal to insert
   `Minister's` isn't identical to one to insert `Minister’s`, and both may be put. The same goes for
@@ -83,6 +89,8 @@ that has amendments pending isn't identical to anything yet.
 - The voting order has each entry exactly once, before the parent that it names. Amendments to the same
   text are in the order that the rules give, and ties are as on the sheet.
 - A sheet that repeats an id or misquotes a parent is refused, with or without `thru`.
+- A sheet on which an amendment to the bill has dots and no `thru` is refused, so no question or result
+  comes from it. That check refuses no other sheet.
 - `status` prints one line for each amendment, with where it stands. A line that isn't pending names
   the right decision, outcome, amendment and relation.
 - There's a next question as long as anything is pending. The minutes always take a vote on it, and

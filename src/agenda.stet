@@ -50,6 +50,8 @@ pub fn Agenda.new(entries: [Entry], rules: Rules) -> Agenda {
   // Amendments to the same text come in the order that the rules give, and ties as on the sheet.
   claim if succeeds { follows_order(result.entries(), entries, rules.order) }
 
+  // This comes first, since dots that are counted as words would look like a misquote.
+  quotes.check_for_dots(entries)
   ordered = in_voting_order(entries, rules)
   quotes.check_against_each_other(entries)
   positions = positions_by_id(ordered)

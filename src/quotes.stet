@@ -3,6 +3,25 @@
 import ./entry { Entry, Place }
 import ./lines { Problem }
 
+const ways_to_write_dots: List<Text> = ["...", "…", ". . ."]
+
+// Without `thru`, an entry's end is found by counting the words that it quotes.
+pub fn check_for_dots(entries: [Entry]) {
+  claim succeeds == every entry in entries { not hides_its_end(entry) }
+
+  for entry in entries {
+    if entry.parent is not none or entry.thru is not none { continue }
+    if not ways_to_write_dots.any(dots => entry.affected.contains(dots)) { continue }
+    fail Problem {
+      message: match entry.action {
+        :strike => "{entry.id} has dots in the words that it strikes, so it needs `thru`"
+        :after =>
+          "{entry.id} has dots in its `after`: quote only the words just before the insertion"
+      },
+    }
+  }
+}
+
 // Dots leave out words of the bill, and without `thru` nothing says how many.
 pub spec fn hides_its_end(entry: Entry) -> Bool {
   quote = entry.affected

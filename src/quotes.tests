@@ -63,8 +63,10 @@ test beside_others {
   `p1 l1 w1 thru p1 l1 w2 strike "a b c"`           => "C quotes more words than its passage has"
 }
 
-test "without `thru`, dots are a word like any other" {
-  expect beside_others(`p1 l1 w2 strike "... c"`) == "A and C quote different words at p1 l1 w2"
+test "without `thru`, dots in the bill are a mistake, and in a parent a word like any other" {
+  expect beside_others(`p1 l1 w2 strike "... c"`)
+    == "C has dots in the words that it strikes, so it needs `thru`"
+  expect beside_others(`to B p2 l5 w1 strike "..."`) == "C misquotes what B inserts at word 1"
 }
 
 // What a quote is drawn from. The longer pieces make dots, and near misses, common.

@@ -493,3 +493,22 @@ test "dots may be inserted, struck from a parent, or struck from the bill with `
     expect run_command("order sheet rules") == CommandResult { stdout: "{expected}\n" }
   })
 }
+
+test "an amendment that comes after its parent's vote is refused with a way out" with scenarios {
+  parent = `A1 p3 l12 w4 strike "thirty days" insert "sixty days"`
+  refusal = stopped(
+    "minutes: line 2: L1 amends A1, which has been voted on: "
+      + "take the late amendment off the sheet, or take back that vote"
+  )
+
+  at_desk(() => {
+    write_file("sheet", parent)
+    expect run_command(vote_command, input: each("A1 adopted", "A1 rejected")).exit_code == 0
+    write_file("sheet", "{parent}\nL1 to A1 p3 l12 w2 strike \"days\" insert \"weeks\"")
+    expect run_command(status_command) == refusal
+    expect run_command(vote_command, input: "L1 withdrawn") == refusal
+
+    happen(:taken_back, 0)
+    expect run_command(vote_command, input: "L1 adopted\nA1 adopted").exit_code == 0
+  })
+}

@@ -2,7 +2,7 @@
 // no logic with the program: it keeps the text as cells, and works everything out afresh each time.
 import random { Rng }
 import ./agenda { Agenda }
-import ./lines { Problem }
+import ./lines { BadLine, Problem }
 import ./minutes { Minutes }
 import ./report
 import ./rules { Fate, Order, Rules }
@@ -330,6 +330,35 @@ fn Model.with_late(self, late: Draft) -> Model? {
   again
 }
 
+// The refusal has to name the first vote that the late amendment would have held up, and an
+// amendment that was waiting for it. Both of the ways out that it offers have to work.
+fn expect_a_way_out(model: Model, late: Draft, text: Str) {
+  drafts = model.drafts + [late]
+  var again = Model { drafts, rules: model.rules, fates: drafts.map(_ => "pending") }
+  for (at, outcome) in model.results {
+    if not again.allows(at, outcome) { break }
+    again.enter(at, outcome)
+  }
+
+  (voted, _) = model.results[again.results.size]
+  waiting = again.voting_order(voted)
+      .first_where(at => drafts[at].parent == voted and again.fates[at] == "pending")
+    else panic("nothing holds up A{voted}")
+
+  earlier = text.lines()[..=again.results.size]
+  _ = Minutes.read(again.agenda(), model.rules, text) catch BadLine(bad) {
+    expect bad.line_number == earlier.size + 1
+    expect bad.message
+      == "A{waiting} amends A{voted}, which has been voted on: "
+        + "take the late amendment off the sheet, or take back that vote"
+    expect_as_in(model, Minutes.read(model.agenda(), model.rules, text).sitting)
+    expect_as_in(again, Minutes.read(again.agenda(), model.rules, earlier.join("\n")).sitting)
+    return
+  }
+
+  panic("accepted {late.written}")
+}
+
 // Adds an amendment partway through a sitting. Returns what that did, as in "identical to pending".
 fn run_late_amendment(seed: u64) -> List<Text> {
   var rng = random.new(seed)
@@ -345,7 +374,7 @@ fn run_late_amendment(seed: u64) -> List<Text> {
   late = random_draft(edit rng, model.drafts)
   agenda = Model { ..model, drafts: model.drafts + [late] }.agenda()
   again = model.with_late(late) else {
-    expect Minutes.read(agenda, model.rules, minutes.text) fails _
+    expect_a_way_out(model, late, minutes.text)
     return ["refused"]
   }
 

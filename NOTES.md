@@ -1,9 +1,7 @@
 # Notes
 
 ## Open questions
-- **What if an amendment arrives after its parent's vote?** `vote` and `status` refuse the minutes until
-  it's taken off the sheet, or that vote is taken back. It could be listed as out of order instead, but
-  SPEC.md allows only four standings.
+None.
 
 ## Rules that must always hold
 1. An amendment is never put to a vote while an amendment to it is waiting.
@@ -60,7 +58,9 @@
 - Late amendments may be added to the sheet, and count from the next result, as if they had always
   been there. So one may fall at once by an earlier decision. One to a parent that's been voted on
   makes the minutes be refused, unless it would have fallen before that vote. So does one that
-  revives an amendment to such a parent.
+  revives an amendment to such a parent. The refusal gives the line of that vote, and says to take the
+  late amendment off the sheet, or take back the vote. It names the parent's own amendment, which may
+  be the revived one and not the late one, since the minutes don't say what was added when.
 - A proposal that fell as identical is no longer so once it has a late amendment pending. It's pending
   again if its twin was rejected, or was an adopted insertion and `rival_insertion` is `stands`. Else it
   stays fallen, as competing or as a rival insertion. A proposal that it amends, and that had fallen

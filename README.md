@@ -30,9 +30,11 @@ The `vote` above ends with:
     A4 fallen: it competes with A1, which was adopted in decision 2
     Next question: A5: page 4, line 1, word 1 through page 4, line 6, word 9, strike "The Minister ... by order."
 
-The minutes are plain text. To take back the last result, delete its line. The exit code is 1 if a
-result was refused or the readers differ, and 2 for a bad file or command line, or if the minutes or
-the output can't be written.
+The minutes are plain text. To take back the last result, delete its line. If an amendment reaches the
+sheet after its parent's vote, take it off again, or take back that vote and any after it.
+
+The exit code is 1 if a result was refused or the readers differ, and 2 for a bad file or command line,
+or if the minutes or the output can't be written.
 
 ## The sheet
 Each line is an entry. In every file, blank lines and lines that begin with # are skipped.

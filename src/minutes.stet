@@ -196,7 +196,9 @@ fn record(edit sitting: Sitting, at: Size, outcome: Outcome) {
     fail Problem {
       message: match refusal {
         :not_pending => "{id} isn't pending ({report.status_line(sitting, at)})"
-        :waits_for(child) => "{sitting.id(child)} has to be decided before {id}, which it amends"
+        // Only a saved vote gets here, since `enter` takes a vote on the next question alone.
+        :waits_for(child) => "{sitting.id(child)} amends {id}, which has been voted on: "
+          + "take the late amendment off the sheet, or take back that vote"
       },
     }
   }

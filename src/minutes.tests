@@ -84,12 +84,14 @@ test "an entry that has fallen may be corrected or removed" {
   expect removed.sitting.standings == [:decided(0), :decided(1), :pending]
 }
 
+const ways_out = "take the late amendment off the sheet, or take back that vote"
+
 test "minutes that don't fit the sheet or the rules are refused" {
   expect complaint(saved, sheet.replace("y: z", "w"))
     == "2: going by the sheet, this would be `A1 adopted: in A, word 1, strike \"x\" and insert \"w\"`"
   expect complaint(saved, sheet.replace("A1", "A9")) == "2: A1 isn't on the sheet"
   expect complaint(saved, "{sheet}\nA2 to A p1 l1 w1 after \"x\" insert \"w\"")
-    == "3: A2 has to be decided before A, which it amends"
+    == "3: A2 amends A, which has been voted on: {ways_out}"
   expect complaint("{saved}\nB adopted", sheet).starts_with("4: B isn't pending")
   expect complaint(saved.replace("falls", "stands"), sheet).starts_with("1: minutes kept under")
 }
@@ -159,6 +161,20 @@ test "a fall may leave its parent identical in turn, and a late amendment revive
   revived = reopen(minutes.text, "{twins_of_twins}\nY4 to Y2 p1 l1 w1 strike \"y\" insert \"z\"")
   expect revived.sitting.standings
     == [:decided(0), :decided(1), :decided(2), :pending, :pending, :pending]
+}
+
+test "if a late amendment revives one to a parent that's been voted on, that one is named" {
+  twins = """
+    P p1 l1 w1 strike "a" insert "x"
+    X to P p1 l1 w1 strike "x" insert "y"
+    Y to P p1 l1 w1 strike "x" insert "y"
+    """
+
+  var minutes = reopen("", twins)
+  _ = minutes.enter("X rejected")
+  _ = minutes.enter("P adopted")
+  expect complaint(minutes.text, "{twins}\nL to Y p1 l1 w1 strike \"y\"")
+    == "3: Y amends P, which has been voted on: {ways_out}"
 }
 
 test "a withdrawal reports the amendments that come before it and fall with it" {

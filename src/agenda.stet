@@ -19,7 +19,7 @@ pub type Agenda { pub readonly amendments: List<Amendment> }
   // Its span is just the words that its entry names.
   claim every amendment in @amendments { is_span_of(amendment.span, amendment.entry) }
 
-  // Where the bill's words are counted from a quote, that quote isn't shortened.
+  // Where the bill's words are counted from a quote, that quote has no dots.
   claim every amendment in @amendments { not quotes.hides_its_end(amendment.entry) }
 
   // Its entry can be written in the minutes.

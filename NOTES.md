@@ -1,7 +1,13 @@
 # Notes
 
 ## Open questions
-None.
+1. What should `check` say if every entry fits the bill, and `order` still refuses the sheet? That takes
+   a bill with dots of its own. Given `p1 l1 Pay ... $5 a day`, a strike of the whole line may quote
+   just `Pay ... $5`, stopping short. `order` takes those dots for a gap, puts `$5` at word 5, and so
+   refuses another entry that rightly quotes `day` there. The ticket has `check` judge such entries by
+   the bill, but also says that `order` accepts what passes `check`, and answers as before. For now
+   rule 11 wins: `check` refuses that sheet with `order`'s message and exit code 2. Quoting the passage
+   to its last word mends it.
 
 ## Rules that must always hold
 1. An amendment is never put to a vote while an amendment to it is waiting.
@@ -15,6 +21,11 @@ None.
 8. A vote is never recorded against other words than the desk put.
 9. No question is put, and no result recorded, from a sheet on which an amendment to the bill has dots
    and no `thru`.
+10. The engrossed bill differs from the bill only by adopted amendments, each applied once, in the words
+    that the chamber voted on. No other word is lost or moved.
+11. A sheet that passes `check` quotes the bill truly, and `order` accepts it.
+12. A desk that has the bill puts no question, and records no result, from a sheet with a wrong entry.
+13. Only `vote` changes a file, and only the minutes.
 
 ## Other rules
 - The chamber's rules are README.md's five settings, none of which has a default, and the shorthand is
@@ -50,8 +61,9 @@ None.
 - An adopted amendment stays listed as decided, whatever then happens to its parent.
 - Each line of the minutes has the question as it was put. Minutes are refused if the sheet now gives
   another question, or if a rule about what falls has changed. `order` and `max_degree` may change.
-- An open desk reads the sheet, the rules and the minutes again for each result. If one of them has a
-  mistake, it stops without recording that result. A sheet or rules from a pipe are read just once.
+- An open desk reads the sheet, the rules, any bill and the minutes again for each result. If one of
+  them has a mistake, it stops without recording that result. A sheet, rules or a bill from a pipe are
+  read just once.
 - If the question on a desk's screen has been reworded by a change to the sheet or the minutes, the
   vote on it is refused once, and the desk puts it again. A vote on a question that the desk hasn't
   shown is taken if that question is the next, since another desk may have put it.
@@ -67,3 +79,15 @@ None.
   as identical too, goes the same way. Nothing else is ever revived.
 - `vote` creates the minutes with the first result. `status` refuses minutes that don't exist, and an
   open desk stops if minutes that it has seen are moved or removed.
+- A line of the bill may have no control characters, like an entry. A bill may have no lines at all.
+- `check`, and `vote` with a bill, report a sheet's other mistakes before its wrong entries. A quote with
+  more words than its one-line passage is such a mistake, and has exit code 2.
+- A wrong entry stops `vote` even if it has been decided or has fallen. `vote` names every wrong entry,
+  and `engross` every wrong one that was adopted, each on a line of its own, in the sheet's order.
+- `engross` refuses entries that quote different words as `status` does, before it looks at the bill,
+  whether or not they were adopted. `check` says which of them is wrong.
+- For `; try`, places that overlap count separately, so `a a` stands at two places in `a a a`. Words
+  stand in a row across empty lines, and across lines and pages that the bill skips.
+- The minutes don't record the bill. `engross` takes any bill that the adopted amendments fit.
+- `engross` leaves out the bill's comments and blank lines. `--marked` prints the bill's own brackets
+  and braces as they are.

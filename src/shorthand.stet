@@ -1,5 +1,5 @@
 // Reads the clerks' shorthand. This replaces `read_sheet` in python/amendment_sheet.py, and has to
-// accept exactly the same sheets.
+// accept exactly the same sheets. The bill's lines have the same numbers and words.
 import scan { Scanner }
 import ./entry { Action, Entry, Number, Place, is_id, is_well_formed }
 import ./lines { Problem, is_tidy }
@@ -22,10 +22,7 @@ pub fn read_sheet(text: Str) -> List<Entry> {
 fn read_entry(line: Str) -> Entry {
   claim if succeeds { is_well_formed(result) }
 
-  if line.char_list().any(c => is_unprintable(c)) {
-    fail Problem { message: "the line has a control character" }
-  }
-
+  check_printable(line)
   var scanner = scan.new(line)
   id = read_id(edit scanner)
   parent: Text? = if scanner.eat(" to ") { read_id(edit scanner) } else { none }
@@ -44,6 +41,24 @@ fn read_entry(line: Str) -> Entry {
   Entry { id, parent, start, thru, action, affected, inserted }
 }
 
+// Reads a line of the bill, such as `p3 l12 give notice`, as its page, its number and its words.
+pub fn read_bill_line(line: Str) -> (Number, Number, List<Text>) {
+  check_printable(line)
+
+  // The spaces are those that stand around a place in an entry.
+  padded = " {line} "
+  var scanner = scan.new(padded)
+  (page, number) = read_page_and_line(edit scanner)
+  if not scanner.eat(" ") { fail expected("a space after the line's number") }
+  (page, number, scanner.rest.words().map(word => "{word}"))
+}
+
+fn check_printable(line: Str) {
+  if line.char_list().any(c => is_unprintable(c)) {
+    fail Problem { message: "the line has a control character" }
+  }
+}
+
 // Control characters, line separators and changes of direction could disguise a question.
 fn is_unprintable(c: Char) -> Bool {
   Int(c) is 0..=0x1f | 0x7f..=0x9f | 0x2028..=0x202e | 0x2066..=0x2069
@@ -57,9 +72,14 @@ fn read_id(edit scanner: Scanner) -> Text {
   id
 }
 
-fn read_place(edit scanner: Scanner) -> Place {
+fn read_page_and_line(edit scanner: Scanner) -> (Number, Number) {
   page = read_number(edit scanner, " p") else fail expected("a page, such as p3")
   line = read_number(edit scanner, " l") else fail expected("a line, such as l12")
+  (page, line)
+}
+
+fn read_place(edit scanner: Scanner) -> Place {
+  (page, line) = read_page_and_line(edit scanner)
   word = read_number(edit scanner, " w") else fail expected("a word's number, such as w4")
   Place { page, line, word }
 }

@@ -37,7 +37,8 @@ pub type Agenda { pub readonly amendments: List<Amendment> }
     every b, other in @amendments { a == b or one.entry.id != other.entry.id }
   }
 
-pub fn Agenda.new(entries: [Entry], rules: Rules) -> Agenda {
+// Without `compares_words`, entries may quote different words at one place, for the bill to judge.
+pub fn Agenda.new(entries: [Entry], rules: Rules, compares_words: Bool = true) -> Agenda {
   proved require every entry in entries { is_well_formed(entry) }
 
   // The agenda has each of the sheet's entries exactly once, with the parent that the sheet names.
@@ -53,7 +54,7 @@ pub fn Agenda.new(entries: [Entry], rules: Rules) -> Agenda {
   // This comes first, since dots that are counted as words would look like a misquote.
   quotes.check_for_dots(entries)
   ordered = in_voting_order(entries, rules)
-  quotes.check_against_each_other(entries)
+  quotes.check_against_each_other(entries, compares_words)
   positions = positions_by_id(ordered)
   var amendments = List<Amendment>()
   for at, entry in ordered {

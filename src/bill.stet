@@ -1,5 +1,5 @@
 // The text that the sheet amends, with the place of each word.
-import ./entry { Number, Place }
+import ./entry { Number, Place, Position }
 import ./lines { Problem }
 import ./shorthand
 
@@ -28,4 +28,15 @@ fn Bill.add_line(edit self, page: Number, line: Number, words: [Text]) {
   @lines.push((page, line))
   @words.extend(words)
   @places += List.filled_by(words.size, at => Place { page, line, word: at + 1 })
+}
+
+// How many of the bill's words stand before this position.
+pub fn Bill.count_before(self, position: Position) -> Size {
+  @places.partition_point(place => place.position() < position)
+}
+
+// The index of the word at this position, if the bill has one there.
+pub fn Bill.find(self, position: Position) -> Size? {
+  at = @count_before(position)
+  if at < @places.size and @places[at].position() == position { at } else { none }
 }

@@ -10,6 +10,11 @@ pub Place is Shown {
   fn text(self) -> Text { "p{@page} l{@line} w{@word}" }
 }
 
+// A page, a line and a word's number, which may be counted on past the end of the line.
+pub type Position = (Int, Int, Int)
+
+pub fn Place.position(self) -> Position { (@page, @line, @word) }
+
 pub type Action = strike | after
 
 pub data Entry {

@@ -3,7 +3,10 @@ import cli
 import io
 import system
 import ./agenda { Agenda }
+import ./bill { Bill }
 import ./comparison
+import ./entry { Entry }
+import ./fit
 import ./lines { BadLine, Problem }
 import ./minutes { Minutes, Question, was_entered }
 import ./report
@@ -15,6 +18,7 @@ data Options { command: Command }
 
 type Command =
   | order(sheet: cli.File, rules: cli.File)  // list the voting order, and what overlaps
+  | check(sheet: cli.File, rules: cli.File, bill: cli.File)  // list what misquotes the bill
   | vote(sheet: cli.File, rules: cli.File, minutes: cli.File)  // enter results, as in "A1 adopted"
   | status(sheet: cli.File, rules: cli.File, minutes: cli.File)  // list where each amendment stands
   | compare(sheet: cli.File)  // compare the old reader's fields with the new one's
@@ -34,7 +38,7 @@ fn in_file<T: Owned>(file: cli.File, parse: fn() -> T fails BadLine | Problem) -
   }
 }
 
-// The sheet or the rules, with the text that its file had when it was last read.
+// The sheet, the rules or the bill, with the text that its file had when it was last read.
 data Paper { file: cli.File, text: Text }
 
 fn Paper.read(file: cli.File) -> Paper { Paper { file, text: io.read_text(file.path()) } }
@@ -45,17 +49,35 @@ fn Paper.reread(self) -> Paper {
   if is_pipe { self } else { Paper.read(@file) }
 }
 
+fn Paper.as_bill(self) -> Bill { in_file(@file, () => Bill.read(@text)) }
+
+// A sheet's entries that misquote the bill, each with the line that `check` prints for it.
+data WrongEntries { sheet: cli.File, complaints: List<Text> }
+
+fn check_against_bill(sheet: cli.File, entries: [Entry], bill: Bill) {
+  complaints = fit.complaints(entries, bill)
+  if not complaints.is_empty() { fail WrongEntries { sheet, complaints } }
+}
+
 // What's before the chamber, and the papers that say so.
 data Business { sheet: Paper, rules_paper: Paper, agenda: Agenda, rules: Rules }
 
-fn Business.new(take sheet: Paper, take rules_paper: Paper) -> Business {
+fn Business.new(take sheet: Paper, take rules_paper: Paper, bill: Paper? = none) -> Business {
   rules = in_file(rules_paper.file, () => read_rules(rules_paper.text))
-  agenda = in_file(sheet.file, () => Agenda.new(shorthand.read_sheet(sheet.text), rules))
+  entries = in_file(sheet.file, () => shorthand.read_sheet(sheet.text))
+  if bill is some(paper) {
+    // The sheet's other mistakes come first, but the bill says which of two quotes is wrong.
+    _ = in_file(sheet.file, () => Agenda.new(entries, rules, compares_words: false))
+    check_against_bill(sheet.file, entries, paper.as_bill())
+  }
+
+  // This can refuse even a sheet that fits the bill, if a quote has the bill's own dots.
+  agenda = in_file(sheet.file, () => Agenda.new(entries, rules))
   Business { sheet, rules_paper, agenda, rules }
 }
 
-fn Business.read(sheet: cli.File, rules: cli.File) -> Business {
-  Business(Paper.read(sheet), Paper.read(rules))
+fn Business.read(sheet: cli.File, rules: cli.File, bill: cli.File? = none) -> Business {
+  Business(Paper.read(sheet), Paper.read(rules), bill.map(file => Paper.read(file)))
 }
 
 fn Business.catch_up(edit self) {
@@ -95,6 +117,18 @@ fn compare(sheet: cli.File) -> u8 {
 
 fn order(sheet: cli.File, rules: cli.File) -> u8 {
   print_lines(report.voting_order(Business.read(sheet, rules).agenda))
+  0
+}
+
+fn check(sheet: cli.File, rules: cli.File, bill: cli.File) -> u8 {
+  claim never uses files except [files.read]
+
+  _ = Business.read(sheet, rules, bill) catch WrongEntries(wrong) {
+    print_lines(wrong.complaints)
+    return 1
+  }
+
+  print_lines(["The sheet fits the bill."])
   0
 }
 
@@ -205,6 +239,7 @@ fn add_result(
 fn run(command: Command) -> u8 {
   match command {
     :order(sheet, rules) => order(sheet, rules)
+    :check(sheet, rules, bill) => check(sheet, rules, bill)
     :vote(sheet, rules, minutes) => vote(sheet, rules, minutes)
     :status(sheet, rules, minutes) => status(sheet, rules, minutes)
     :compare(sheet) => compare(sheet)
@@ -218,10 +253,11 @@ fn complain(message: Str) {
 fn main() -> u8 {
   options = cli.read<Options>("amendments") catch e { return cli.report(e) }
   run(options.command) catch e {
-    complain(match e {
-      Problem(problem) => problem.message
-      io.Error(error) => "{error.unquoted()}"
-    })
+    match e {
+      Problem(problem) => complain(problem.message)
+      WrongEntries(wrong) => for line in wrong.complaints { complain("{wrong.sheet}: {line}") }
+      io.Error(error) => complain("{error.unquoted()}")
+    }
 
     2
   }

@@ -512,3 +512,117 @@ test "an amendment that comes after its parent's vote is refused with a way out"
     expect run_command(vote_command, input: "L1 adopted\nA1 adopted").exit_code == 0
   })
 }
+
+const bill_file = """
+  # Clean Water Bill
+  p3 l11 An owner who releases "trade waste" shall
+  p3 l12 give notice  within thirty days of the
+  p3 l13 discharge to the river board.
+  p3 l14
+
+  p4 l1 The Minister may
+  p4 l2 extend the time
+  p4 l4 by order.
+  """
+
+const fitting_sheet = [
+  `A1 p3 l12 w4 strike "thirty days" insert "sixty days"`,
+  `A2 to A1 p3 l12 w1 strike "sixty" insert "ninety"`,
+  `A3 p3 l12 w5 after "days" insert "in writing"`,
+  `A4 p3 l12 w4 after "thirty days" insert "at most"`,
+  `A5 p3 l11 w5 strike """trade waste""" insert "sewage"`,
+  `A6 p4 l1 w2 after "Minister" insert "or an inspector"`,
+  `A7 p3 l13 w5 thru p4 l4 w1 strike "board. The ... by" insert "authority, on its own"`,
+  `A8 p4 l4 w2 strike "order." insert "motion."`,
+  `A9 p3 l11 w1 thru p3 l11 w3 strike "An owner" insert "Whoever"`,
+].join("\n")
+
+const check_command = "check sheet rules bill"
+const fits = CommandResult { stdout: "The sheet fits the bill.\n" }
+
+fn with_bill(entries: Str, order: Str, scene: fn()) {
+  at_desk(() => {
+    write_file("sheet", entries)
+    write_file("rules", rules_file.replace("narrower_first", order))
+    write_file("bill", bill_file)
+    scene()
+  })
+}
+
+test "check passes a sheet that quotes the bill truly" with scenarios {
+  with_bill(fitting_sheet, "wider_first", () => { expect run_command(check_command) == fits })
+}
+
+test "check lists the wrong entries in the sheet's order, and lets the bill settle their quarrels"
+    with scenarios {
+  entries = """
+    B1 p4 l1 w3 strike "may" insert "shall"
+    B2 p3 l12 w5 strike "thirty days" insert "sixty days"
+    B3 p3 l12 w5 strike "days" insert "weeks"
+    B4 p3 l12 w7 strike "the discharge" insert "a spill"
+    B5 p3 l12 w7 after "the discharge" insert "of waste"
+    B6 p3 l12 w9 strike "the"
+    B7 p3 l13 w5 strike "board" insert "authority"
+    B8 p4 l1 w1 thru p4 l4 w1 strike "The Minister ... order."
+    B9 p4 l1 w1 thru p4 l3 w2 strike "The Minister ... order."
+    B10 p3 l14 w1 after "river" insert "and harbour"
+    """
+
+  expected = """
+    B2: the bill has "days of" at p3 l12 w5
+    B4: the bill has "the" at p3 l12 w7
+    B5: the bill has "the" at p3 l12 w7
+    B6: the bill has no p3 l12 w9
+    B7: the bill has "board." at p3 l13 w5
+    B8: the bill has "The Minister may extend the time by" at p4 l1 w1
+    B9: the bill has no p4 l3 w2
+    B10: the bill has no p3 l14 w1
+    """
+
+  with_bill(entries, "wider_first", () => {
+    expect run_command(check_command) == CommandResult { exit_code: 1, stdout: "{expected}\n" }
+  })
+}
+
+test "check refuses a bad bill" with scenarios {
+  with_bill(`A1 p3 l12 w1 strike "give"`, "wider_first", () => {
+    write_file("bill", "# Extract\np3 l12 give notice\np3 l13 in writing\np3 l13 to the board.\n")
+    expect run_command(check_command) == stopped("bill: line 4: expected a place after p3 l13")
+    expect run_command("check sheet rules other") == stopped("other: no such file or folder")
+  })
+}
+
+test "check refuses what order refuses, even beside a wrong entry" with scenarios {
+  mistake = each(
+    `A1 p4 l2 w1 strike "extend"`,
+    `X p4 l2`,
+    `X to Y p4 l2 w1 strike "extend"`,
+    `X to A2 p3 l12 w1 strike "ninety"`,
+    `X to A1 p3 l12 w2 strike "sixty"`,
+    `X p4 l2 w1 strike "extend ... time"`,
+    `X p4 l2 w2 thru p4 l1 w1 strike "the"`,
+    `X p4 l2 w1 thru p4 l2 w2 strike "extend the time"`,
+  )
+  with_bill("{sheet}\n{mistake}", "wider_first", () => {
+    refusal = run_command("order sheet rules")
+    expect refusal.exit_code == 2 and run_command(check_command) == refusal
+    write_file("sheet", "{sheet}\nW p3 l12 w4 strike \"forty\"\n{mistake}")
+    expect run_command(check_command).stderr == refusal.stderr.replace("line 5", "line 6")
+  })
+}
+
+test "check passes no sheet that order refuses, even if the bill has dots of its own"
+    with scenarios {
+  entries = """
+    A1 p1 l1 w1 thru p1 l1 w5 strike "Pay ... $5"
+    A2 p1 l1 w5 strike "day" insert "week"
+    """
+
+  with_bill(entries, "wider_first", () => {
+    write_file("bill", "p1 l1 Pay ... $5 a day")
+    refusal = stopped("sheet: A1 and A2 quote different words at p1 l1 w5")
+    expect run_command("order sheet rules") == refusal and run_command(check_command) == refusal
+    replace_in("sheet", "$5", "$5 a day")
+    expect run_command(check_command) == fits
+  })
+}

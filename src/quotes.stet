@@ -1,6 +1,6 @@
 // Catches slips in a sheet by comparing what its entries quote. A wrong word number or parent would
 // otherwise make the wrong amendments fall.
-import ./entry { Entry, Place }
+import ./entry { Entry, Place, Position }
 import ./lines { Problem }
 
 const ways_to_write_dots: List<Text> = ["...", "…", ". . ."]
@@ -86,9 +86,9 @@ spec fn abridges(quote: [[u8]], passage: [[u8]]) -> Bool {
   }
 }
 
-fn begins_with(words: [Str], quote: [Str]) -> Bool { words.first_items(quote.size) == quote }
+pub fn begins_with(words: [Str], quote: [Str]) -> Bool { words.first_items(quote.size) == quote }
 
-fn is_quote_of(quote: [Str], passage: [Str]) -> Bool {
+pub fn is_quote_of(quote: [Str], passage: [Str]) -> Bool {
   begins_with(passage, quote) or is_shortened(quote, passage)
 }
 
@@ -115,14 +115,13 @@ fn is_shortened(quote: [Str], passage: [Str]) -> Bool {
   fits[passage.size]
 }
 
-// A page, a line and a word's number, which may be counted on past the end of the line.
-type Position = (Int, Int, Int)
-
 // Amendments to the bill can't disagree about which word stands at a place.
-pub fn check_against_each_other(entries: [Entry]) {
+pub fn check_against_each_other(entries: [Entry], compares_words: Bool) {
   var seen = Map<Position, (Text, Text)>()
   for entry in entries {
     if entry.parent is not none { continue }
+    check_length(entry)
+    if not compares_words { continue }
     for (place, word) in placed_words(entry) {
       (first_id, first_word) = seen.get_or_insert(place, (entry.id, word))
       if first_word != word {
@@ -133,16 +132,20 @@ pub fn check_against_each_other(entries: [Entry]) {
   }
 }
 
+fn check_length(entry: Entry) {
+  (start, some(end)) = (entry.start, entry.thru) else return
+  is_on_one_line = end.page == start.page and end.line == start.line
+  quoted = entry.affected.words().list().count(word => not is_dots(word))
+  if is_on_one_line and quoted > end.word - start.word + 1 {
+    fail Problem { message: "{entry.id} quotes more words than its passage has" }
+  }
+}
+
 // The quoted words whose places are known. With dots, those are the words before the first dots,
 // and those after the last that are on the passage's last line.
 fn placed_words(entry: Entry) -> List<(Position, Text)> {
   (start, quote) = (entry.start, entry.affected.words().list())
   end = entry.thru else return counted_from(start, start.word, quote)
-  is_on_one_line = end.page == start.page and end.line == start.line
-  if is_on_one_line and quote.count(word => not is_dots(word)) > end.word - start.word + 1 {
-    fail Problem { message: "{entry.id} quotes more words than its passage has" }
-  }
-
   runs = quote.split_where(word => is_dots(word))
   opening = counted_from(start, start.word, runs[0])
   if runs.size == 1 { return opening }

@@ -1,0 +1,39 @@
+// Whether amendments to the bill quote it truly, and what to tell the clerk if they don't.
+import ./bill { Bill }
+import ./entry { Entry, Position }
+import ./quotes { begins_with, is_quote_of }
+
+// A line for each wrong entry, in the order given.
+pub fn complaints(entries: [Entry], bill: Bill) -> List<Text> {
+  wrong = entries.filter(entry => entry.parent is none and locate(entry, bill) is none)
+  wrong.map(entry => "{entry.id}: the bill has {what_it_has(entry, bill)}")
+}
+
+// The indexes of the first and the last word that an entry names, or none if the entry is wrong.
+pub fn locate(entry: Entry, bill: Bill) -> (Size, Size)? {
+  first = try bill.find(entry.start.position())
+  last = try bill.find(end_of(entry))
+  if last < first { return none }
+  (quote, passage) = (entry.affected.words().list(), bill.words[first..=last])
+  is_right = if entry.thru is none {
+    begins_with(passage, quote)
+  } else {
+    is_quote_of(quote, passage)
+  }
+
+  if is_right { (first, last) } else { none }
+}
+
+// Without `thru`, the quote is counted along the line that it starts on.
+fn end_of(entry: Entry) -> Position {
+  if entry.thru is some(end) { return end.position() }
+  (entry.start.page, entry.start.line, entry.start.word + entry.affected.words().count() - 1)
+}
+
+fn what_it_has(entry: Entry, bill: Bill) -> Text {
+  first = bill.find(entry.start.position()) else return "no {entry.start}"
+  if entry.thru is some(end) and bill.find(end.position()) is none { return "no {end}" }
+  (page, line, word) = end_of(entry)
+  passage = bill.words[first..bill.count_before((page, line, word + 1))]
+  "\"{passage.join(" ")}\" at {entry.start}"
+}

@@ -15,6 +15,8 @@ pub type Position = (Int, Int, Int)
 
 pub fn Place.position(self) -> Position { (@page, @line, @word) }
 
+pub fn Place.shares_line(self, other: Place) -> Bool { @page == other.page and @line == other.line }
+
 pub type Action = strike | after
 
 pub data Entry {

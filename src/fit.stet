@@ -1,12 +1,12 @@
 // Whether amendments to the bill quote it truly, and what to tell the clerk if they don't.
 import ./bill { Bill }
-import ./entry { Entry, Position }
+import ./entry { Entry, Place, Position }
 import ./quotes { begins_with, is_quote_of }
 
 // A line for each wrong entry, in the order given.
 pub fn complaints(entries: [Entry], bill: Bill) -> List<Text> {
   wrong = entries.filter(entry => entry.parent is none and locate(entry, bill) is none)
-  wrong.map(entry => "{entry.id}: the bill has {what_it_has(entry, bill)}")
+  wrong.map(entry => "{entry.id}: the bill has {what_it_has(entry, bill)}{advice(entry, bill)}")
 }
 
 // The indexes of the first and the last word that an entry names, or none if the entry is wrong.
@@ -36,4 +36,21 @@ fn what_it_has(entry: Entry, bill: Bill) -> Text {
   (page, line, word) = end_of(entry)
   passage = bill.words[first..bill.count_before((page, line, word + 1))]
   "\"{passage.join(" ")}\" at {entry.start}"
+}
+
+// Suggests a place only if there's just one that the clerk can have meant.
+fn advice(entry: Entry, bill: Bill) -> Text {
+  if entry.thru is not none { return "" }
+  (quote, page) = (entry.affected.words().list(), entry.start.page)
+  var found: (Place, Place)? = none
+  for at in bill.count_before((page, 1, 1))..bill.count_before((page + 1, 1, 1)) {
+    if not begins_with(bill.words[at..].first_items(quote.size), quote) { continue }
+    (first, last) = (bill.places[at], bill.places[at + quote.size - 1])
+    if entry.action == :after and not first.shares_line(last) { continue }
+    if found is not none { return "" }
+    found = (first, last)
+  }
+
+  (first, last) = found else return ""
+  if first.shares_line(last) { "; try {first}" } else { "; try {first} thru {last}" }
 }

@@ -28,3 +28,31 @@ test verdict {
   `p2 l1 w1 strike "f"`                           => "A: the bill has no p2 l1 w1"
   `p999999999 l999999999 w999999999 strike "f g"` => "A: the bill has no p999999999 l999999999 w999999999"
 }
+
+const repetitive = """
+  p1 l1 a a a b
+  p1 l2 c b c d
+  p1 l3
+  p1 l5 e
+  p3 l1 f d
+  """
+
+fn suggestion(entry: Str) -> Text {
+  complaints(shorthand.read_sheet("A {entry}"), Bill.read(repetitive))[0].cut(';').1 else ""
+}
+
+test suggestion {
+  `p1 l1 w1 strike "d"`               => " try p1 l2 w4"
+  `p3 l9 w9 strike "d"`               => " try p3 l1 w2"
+  `p1 l1 w2 strike "a a a"`           => " try p1 l1 w1"
+  `p1 l1 w1 strike "d e f"`           => " try p1 l2 w4 thru p3 l1 w1"
+  `p1 l1 w1 after "b c" insert "x"`   => " try p1 l2 w2"
+  `p1 l1 w1 strike "b c"`             => ""
+  `p1 l1 w1 after "d e" insert "x"`   => ""
+  `p1 l2 w1 strike "a a"`             => ""
+  `p1 l1 w1 strike "f"`               => ""
+  `p2 l1 w1 strike "f"`               => ""
+  `p3 l1 w1 strike "e f"`             => ""
+  `p3 l1 w1 strike "d x"`             => ""
+  `p1 l1 w1 thru p1 l1 w1 strike "d"` => ""
+}

@@ -569,14 +569,14 @@ test "check lists the wrong entries in the sheet's order, and lets the bill sett
     """
 
   expected = """
-    B2: the bill has "days of" at p3 l12 w5
-    B4: the bill has "the" at p3 l12 w7
+    B2: the bill has "days of" at p3 l12 w5; try p3 l12 w4
+    B4: the bill has "the" at p3 l12 w7; try p3 l12 w7 thru p3 l13 w1
     B5: the bill has "the" at p3 l12 w7
     B6: the bill has no p3 l12 w9
     B7: the bill has "board." at p3 l13 w5
     B8: the bill has "The Minister may extend the time by" at p4 l1 w1
     B9: the bill has no p4 l3 w2
-    B10: the bill has no p3 l14 w1
+    B10: the bill has no p3 l14 w1; try p3 l13 w4
     """
 
   with_bill(entries, "wider_first", () => {

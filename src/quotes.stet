@@ -134,9 +134,8 @@ pub fn check_against_each_other(entries: [Entry], compares_words: Bool) {
 
 fn check_length(entry: Entry) {
   (start, some(end)) = (entry.start, entry.thru) else return
-  is_on_one_line = end.page == start.page and end.line == start.line
   quoted = entry.affected.words().list().count(word => not is_dots(word))
-  if is_on_one_line and quoted > end.word - start.word + 1 {
+  if start.shares_line(end) and quoted > end.word - start.word + 1 {
     fail Problem { message: "{entry.id} quotes more words than its passage has" }
   }
 }

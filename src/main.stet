@@ -19,7 +19,8 @@ data Options { command: Command }
 type Command =
   | order(sheet: cli.File, rules: cli.File)  // list the voting order, and what overlaps
   | check(sheet: cli.File, rules: cli.File, bill: cli.File)  // list what misquotes the bill
-  | vote(sheet: cli.File, rules: cli.File, minutes: cli.File)  // enter results, as in "A1 adopted"
+  // enter results, as in "A1 adopted"
+  | vote(sheet: cli.File, rules: cli.File, minutes: cli.File, bill: cli.File?)
   | status(sheet: cli.File, rules: cli.File, minutes: cli.File)  // list where each amendment stands
   | compare(sheet: cli.File)  // compare the old reader's fields with the new one's
 
@@ -60,9 +61,9 @@ fn check_against_bill(sheet: cli.File, entries: [Entry], bill: Bill) {
 }
 
 // What's before the chamber, and the papers that say so.
-data Business { sheet: Paper, rules_paper: Paper, agenda: Agenda, rules: Rules }
+data Business { sheet: Paper, rules_paper: Paper, bill: Paper?, agenda: Agenda, rules: Rules }
 
-fn Business.new(take sheet: Paper, take rules_paper: Paper, bill: Paper? = none) -> Business {
+fn Business.new(take sheet: Paper, take rules_paper: Paper, take bill: Paper?) -> Business {
   rules = in_file(rules_paper.file, () => read_rules(rules_paper.text))
   entries = in_file(sheet.file, () => shorthand.read_sheet(sheet.text))
   if bill is some(paper) {
@@ -73,7 +74,7 @@ fn Business.new(take sheet: Paper, take rules_paper: Paper, bill: Paper? = none)
 
   // This can refuse even a sheet that fits the bill, if a quote has the bill's own dots.
   agenda = in_file(sheet.file, () => Agenda.new(entries, rules))
-  Business { sheet, rules_paper, agenda, rules }
+  Business { sheet, rules_paper, bill, agenda, rules }
 }
 
 fn Business.read(sheet: cli.File, rules: cli.File, bill: cli.File? = none) -> Business {
@@ -81,8 +82,10 @@ fn Business.read(sheet: cli.File, rules: cli.File, bill: cli.File? = none) -> Bu
 }
 
 fn Business.catch_up(edit self) {
-  (sheet, rules) = (@sheet.reread(), @rules_paper.reread())
-  if sheet.text != @sheet.text or rules.text != @rules_paper.text { self = Business(sheet, rules) }
+  (sheet, rules, bill) = (@sheet.reread(), @rules_paper.reread(), @bill.map(each => each.reread()))
+  if sheet.text != @sheet.text or rules.text != @rules_paper.text or bill?.text != @bill?.text {
+    self = Business(sheet, rules, bill)
+  }
 }
 
 fn Business.read_minutes(self, file: cli.File, text: Str) -> Minutes {
@@ -148,8 +151,8 @@ fn status(sheet: cli.File, rules: cli.File, file: cli.File) -> u8 {
 data Refused { message: Text }
 
 // Takes results from standard input until it ends. Returns 1 if any was refused.
-fn vote(sheet: cli.File, rules: cli.File, file: cli.File) -> u8 {
-  var business = Business.read(sheet, rules)
+fn vote(sheet: cli.File, rules: cli.File, file: cli.File, bill: cli.File?) -> u8 {
+  var business = Business.read(sheet, rules, bill)
   saved = io.read_text(file.path()) catch io.Error { reason: :missing, .. } { "" }
   var minutes = business.read_minutes(file, saved), exit_code: u8 = 0
   recorded = minutes.sitting.decisions.size.with_noun("decision", "decisions")
@@ -240,7 +243,7 @@ fn run(command: Command) -> u8 {
   match command {
     :order(sheet, rules) => order(sheet, rules)
     :check(sheet, rules, bill) => check(sheet, rules, bill)
-    :vote(sheet, rules, minutes) => vote(sheet, rules, minutes)
+    :vote(sheet, rules, minutes, bill) => vote(sheet, rules, minutes, bill)
     :status(sheet, rules, minutes) => status(sheet, rules, minutes)
     :compare(sheet) => compare(sheet)
   }

@@ -221,8 +221,8 @@ test "whatever fails, a result is saved whole or not at all" with scenarios {
 }
 
 // Starts `vote`, and waits for its first question.
-fn open_desk() -> HostProcess {
-  desk = start_command(vote_command)
+fn open_desk(command: Str = vote_command) -> HostProcess {
+  desk = start_command(command)
   expect becomes_true(1s, () => desk.stdout().lines().size == 2)
   desk
 }
@@ -624,5 +624,62 @@ test "check passes no sheet that order refuses, even if the bill has dots of its
     expect run_command("order sheet rules") == refusal and run_command(check_command) == refusal
     replace_in("sheet", "$5", "$5 a day")
     expect run_command(check_command) == fits
+  })
+}
+
+const slipped_sheet = """
+  C1 p3 l12 w1 strike "notice" insert "warning"
+  C2 p3 l12 w7 thru p3 l13 w1 strike "the discharge" insert "a spill"
+  C3 p3 l13 w1 after "discharge" insert "of oil"
+  C4 p4 l2 w1 strike "extend the time"
+  """
+
+const slip = `sheet: C1: the bill has "give" at p3 l12 w1; try p3 l12 w2`
+const vote_with_bill = "{vote_command} bill"
+
+test "with the bill, a wrong entry is a mistake in the sheet" with scenarios {
+  with_bill(slipped_sheet, "wider_first", () => {
+    expect run_command(vote_with_bill, input: "C1 adopted\n") == stopped(slip)
+    expect read_file("minutes") is none
+
+    // That holds once it's decided too, and if another entry disagrees with it.
+    expect run_command(vote_command, input: "C1 rejected\n").exit_code == 0
+    replace_in("sheet", "C2", "C0 p3 l12 w1 strike \"give\"\nC5 p1 l1 w1 strike \"x\"\nC2")
+    expect run_command(vote_with_bill)
+      == stopped("{slip}\namendments: sheet: C5: the bill has no p1 l1 w1")
+  })
+}
+
+test "a bill that the sheet fits changes nothing at the desk" with scenarios {
+  with_bill(fitting_sheet, "as_listed", () => {
+    results = "A2 adopted\nA9 adopted\nA1 adopted\nA7 withdrawn\n"
+    expected = (run_command(vote_command, input: results), read_file("minutes"))
+    remove_file("minutes")
+    expect (run_command(vote_with_bill, input: results), read_file("minutes")) == expected
+  })
+}
+
+test "an open desk stops at a wrong late amendment, or a bill that no longer fits" with scenarios {
+  (name, was, now, message) = each(
+    ("sheet", "A4", "C1 p3 l12 w1 strike \"notice\"\nA4", slip),
+    ("bill", "The Minister", "Minister", `sheet: A4: the bill has "may" at p4 l1 w2; try p4 l1 w1`),
+    ("bill", "p4 l4", "p4 l2", "bill: line 9: expected a place after p4 l2"),
+  )
+  with_bill(sheet, "wider_first", () => {
+    desk = open_desk(vote_with_bill)
+    replace_in("bill", "river", "harbour")
+    expect answer(desk, "A2 rejected").stdout.starts_with("A2 decided")
+    before = read_file("minutes")
+    replace_in(name, was, now)
+    expect answer(desk, "A1 adopted") == stopped(message) and read_file("minutes") == before
+  })
+}
+
+test "an open desk judges a late amendment by the bill as it now is" with scenarios {
+  with_bill(sheet, "wider_first", () => {
+    desk = open_desk(vote_with_bill)
+    write_file("bill", "{bill_file}\np5 l1 Schedule")
+    write_file("sheet", "{sheet}\nA5 p5 l1 w1 strike \"Schedule\"")
+    expect answer(desk, "A5 withdrawn").stdout.starts_with("A5 withdrawn: in decision 1\n")
   })
 }

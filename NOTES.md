@@ -83,7 +83,7 @@
 - `check`, and `vote` with a bill, report a sheet's other mistakes before its wrong entries. A quote with
   more words than its one-line passage is such a mistake, and has exit code 2.
 - A wrong entry stops `vote` even if it has been decided or has fallen. `vote` names every wrong entry,
-  and `engross` every wrong one that was adopted, each on a line of its own, in the sheet's order.
+  a line each, in the sheet's order. `engross` names every wrong adopted one, in order of adoption.
 - `engross` refuses entries that quote different words as `status` does, before it looks at the bill,
   whether or not they were adopted. `check` says which of them is wrong.
 - For `; try`, places that overlap count separately, so `a a` stands at two places in `a a a`. Words

@@ -5,6 +5,7 @@ import system
 import ./agenda { Agenda }
 import ./bill { Bill }
 import ./comparison
+import ./engrossing
 import ./entry { Entry }
 import ./fit
 import ./lines { BadLine, Problem }
@@ -22,6 +23,8 @@ type Command =
   // enter results, as in "A1 adopted"
   | vote(sheet: cli.File, rules: cli.File, minutes: cli.File, bill: cli.File?)
   | status(sheet: cli.File, rules: cli.File, minutes: cli.File)  // list where each amendment stands
+  // print the bill as amended so far
+  | engross(sheet: cli.File, rules: cli.File, minutes: cli.File, bill: cli.File)
   | compare(sheet: cli.File)  // compare the old reader's fields with the new one's
 
 Options is cli.Cli { command as "COMMAND" }
@@ -147,6 +150,16 @@ fn status(sheet: cli.File, rules: cli.File, file: cli.File) -> u8 {
   0
 }
 
+fn engross(sheet: cli.File, rules: cli.File, file: cli.File, bill_file: cli.File) -> u8 {
+  claim never uses files except [files.read]
+
+  sitting = Business.read(sheet, rules).read_minutes(file, io.read_text(file.path())).sitting
+  bill = Paper.read(bill_file).as_bill()
+  check_against_bill(sheet, engrossing.adopted_entries(sitting), bill)
+  print_lines(engrossing.engross(sitting, bill))
+  0
+}
+
 // A result that can't be recorded. Unlike a Problem, it doesn't end the sitting.
 data Refused { message: Text }
 
@@ -245,6 +258,7 @@ fn run(command: Command) -> u8 {
     :check(sheet, rules, bill) => check(sheet, rules, bill)
     :vote(sheet, rules, minutes, bill) => vote(sheet, rules, minutes, bill)
     :status(sheet, rules, minutes) => status(sheet, rules, minutes)
+    :engross(sheet, rules, minutes, bill) => engross(sheet, rules, minutes, bill)
     :compare(sheet) => compare(sheet)
   }
 }

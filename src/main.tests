@@ -683,3 +683,83 @@ test "an open desk judges a late amendment by the bill as it now is" with scenar
     expect answer(desk, "A5 withdrawn").stdout.starts_with("A5 withdrawn: in decision 1\n")
   })
 }
+
+const engross_command = "engross sheet rules minutes bill"
+
+fn enter(results: [Str]) {
+  expect run_command(vote_command, input: results.join("\n")).exit_code == 0
+}
+
+fn amend_the_bill() {
+  enter(["A9 adopted", "A5 rejected", "A2 adopted", "A1 adopted", "A3 adopted", "A4 adopted"])
+  enter(["A6 adopted", "A7 adopted"])
+}
+
+test "engross works in what was adopted, and its output is a bill" with scenarios {
+  expected = """
+    # Decisions: 8. Pending: 1.
+    p3 l11 Whoever releases "trade waste" shall
+    p3 l12 give notice within ninety days in writing at most of the
+    p3 l13 discharge to the river authority, on its own
+    p3 l14
+    p4 l1
+    p4 l2
+    p4 l4 order.
+    """
+
+  with_bill(fitting_sheet, "narrower_first", () => {
+    amend_the_bill()
+    expect run_command(engross_command) == CommandResult { stdout: "{expected}\n" }
+    write_file("bill", expected)
+    write_file("sheet", `B1 p3 l12 w4 thru p4 l4 w1 strike "ninety ... own order."`)
+    expect run_command(check_command) == fits
+  })
+}
+
+test "engross passes over a wrong entry that wasn't adopted" with scenarios {
+  expected = """
+    # Decisions: 4. Pending: 0.
+    p3 l11 An owner who releases "trade waste" shall
+    p3 l12 give notice within thirty days of a spill
+    p3 l13 of oil to the river board.
+    p3 l14
+    p4 l1 The Minister may
+    p4 l2
+    p4 l4 by order.
+    """
+
+  with_bill(slipped_sheet, "wider_first", () => {
+    enter([each("C1 rejected", "C1 withdrawn"), "C2 adopted", "C3 adopted", "C4 adopted"])
+    expect run_command(engross_command) == CommandResult { stdout: "{expected}\n" }
+  })
+}
+
+test "engross stops at a wrong adopted amendment, even a replaced one" with scenarios {
+  with_bill(slipped_sheet, "narrower_first", () => {
+    enter(["C1 adopted", "C2 adopted"])
+    expect run_command(engross_command) == stopped(slip)
+
+    replace_in("sheet", "C3", "C5 p3 l11 w7 thru p3 l12 w3 strike \"shall\"\nC3")
+    enter(["C5 adopted"])
+    expect run_command(status_command).stdout.contains("and then replaced by C5")
+    expect run_command(engross_command) == stopped(slip)
+  })
+}
+
+test "engross refuses what status refuses, and a bad bill" with scenarios {
+  (name, was, now) = each(
+    ("sheet", "ninety", "eighty"),
+    ("sheet", "A8", "X p4 l4 w2 strike \"law.\"\nA8"),
+    ("rules", "= falls", "= stands"),
+    ("minutes", "A5 rejected", "A5 lost"),
+  )
+  with_bill(fitting_sheet, "narrower_first", () => {
+    expect run_command(engross_command) == stopped("minutes: no such file or folder")
+    amend_the_bill()
+    expect run_command("engross sheet rules minutes rules")
+      == stopped("rules: line 1: expected a page, such as p3")
+    replace_in(name, was, now)
+    refusal = run_command(status_command)
+    expect refusal.exit_code == 2 and run_command(engross_command) == refusal
+  })
+}

@@ -48,13 +48,14 @@ fn cells_of(sitting: Sitting, bill: Bill) -> List<Cell> {
 }
 
 // A heading, and then each line of the bill. No adopted amendment may be wrong.
-pub fn engross(sitting: Sitting, bill: Bill) -> List<Text> {
+pub fn engross(sitting: Sitting, bill: Bill, is_marked: Bool) -> List<Text> {
   cells = cells_of(sitting, bill)
   pending = sitting.standings.count(standing => standing == :pending)
   heading = "# Decisions: {sitting.decisions.size}. Pending: {pending}."
   [heading] + bill.lines.map(((page, line)) => {
     own = cells[bill.count_before((page, line, 1))..bill.count_before((page, line + 1, 1))]
-    spaced(["p{page} l{line}"] + plain(sitting, own))
+    parts = if is_marked { marked(sitting, own) } else { plain(sitting, own) }
+    spaced(["p{page} l{line}"] + parts)
   })
 }
 
@@ -63,4 +64,18 @@ fn plain(sitting: Sitting, cells: [Cell]) -> List<Text> {
     kept: List<Text> = if cell.struck_by is none { [cell.word] } else { [] }
     kept + cell.added.map(at => sitting.wordings[at])
   })
+}
+
+fn marked(sitting: Sitting, cells: [Cell]) -> List<Text> {
+  cells.chunks_by(cell => cell.struck_by).flat_map(run => {
+    at = run[0].struck_by else return run.flat_map(cell => [cell.word] + braces(sitting, cell))
+    bracket = "[{sitting.id(at)}: {run.map(cell => cell.word).join(" ")}]"
+    [bracket] + run.flat_map(cell => braces(sitting, cell))
+  })
+}
+
+fn braces(sitting: Sitting, cell: Cell) -> List<Text> {
+  cell.added
+    .filter(at => not sitting.wordings[at].is_empty())
+    .map(at => "\{{sitting.id(at)}: {sitting.wordings[at]}}")
 }

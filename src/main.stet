@@ -24,10 +24,15 @@ type Command =
   | vote(sheet: cli.File, rules: cli.File, minutes: cli.File, bill: cli.File?)
   | status(sheet: cli.File, rules: cli.File, minutes: cli.File)  // list where each amendment stands
   // print the bill as amended so far
-  | engross(sheet: cli.File, rules: cli.File, minutes: cli.File, bill: cli.File)
+  | engross(sheet: cli.File, rules: cli.File, minutes: cli.File, bill: cli.File, Style)
   | compare(sheet: cli.File)  // compare the old reader's fields with the new one's
 
+data Style {
+  marked: Bool,  // keep struck words in brackets, and put inserted ones in braces
+}
+
 Options is cli.Cli { command as "COMMAND" }
+Style is cli.Cli
 
 // Only a result changes a file, and the limits in package.stet say which one.
 claim never uses files except [files.read, announce_result]
@@ -150,13 +155,19 @@ fn status(sheet: cli.File, rules: cli.File, file: cli.File) -> u8 {
   0
 }
 
-fn engross(sheet: cli.File, rules: cli.File, file: cli.File, bill_file: cli.File) -> u8 {
+fn engross(
+  sheet: cli.File,
+  rules: cli.File,
+  file: cli.File,
+  bill_file: cli.File,
+  style: Style,
+) -> u8 {
   claim never uses files except [files.read]
 
   sitting = Business.read(sheet, rules).read_minutes(file, io.read_text(file.path())).sitting
   bill = Paper.read(bill_file).as_bill()
   check_against_bill(sheet, engrossing.adopted_entries(sitting), bill)
-  print_lines(engrossing.engross(sitting, bill))
+  print_lines(engrossing.engross(sitting, bill, style.marked))
   0
 }
 
@@ -258,7 +269,7 @@ fn run(command: Command) -> u8 {
     :check(sheet, rules, bill) => check(sheet, rules, bill)
     :vote(sheet, rules, minutes, bill) => vote(sheet, rules, minutes, bill)
     :status(sheet, rules, minutes) => status(sheet, rules, minutes)
-    :engross(sheet, rules, minutes, bill) => engross(sheet, rules, minutes, bill)
+    :engross(sheet, rules, minutes, bill, style) => engross(sheet, rules, minutes, bill, style)
     :compare(sheet) => compare(sheet)
   }
 }

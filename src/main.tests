@@ -686,7 +686,7 @@ test "an open desk judges a late amendment by the bill as it now is" with scenar
 
 const engross_command = "engross sheet rules minutes bill"
 
-fn enter(results: [Str]) {
+fn enter(results: [Text]) {
   expect run_command(vote_command, input: results.join("\n")).exit_code == 0
 }
 
@@ -761,5 +761,43 @@ test "engross refuses what status refuses, and a bad bill" with scenarios {
     replace_in(name, was, now)
     refusal = run_command(status_command)
     expect refusal.exit_code == 2 and run_command(engross_command) == refusal
+  })
+}
+
+test "--marked shows what each amendment struck and inserted" with scenarios {
+  expected = [
+    "# Decisions: 8. Pending: 1.",
+    `p3 l11 [A9: An owner who] {A9: Whoever} releases "trade waste" shall`,
+    `p3 l12 give notice within [A1: thirty days] {A1: ninety days} {A3: in writing} {A4: at most} of the`,
+    `p3 l13 discharge to the river [A7: board.] {A7: authority, on its own}`,
+    "p3 l14",
+    "p4 l1 [A7: The Minister may]",
+    "p4 l2 [A7: extend the time]",
+    "p4 l4 [A7: by] order.",
+  ].join("\n")
+
+  with_bill(fitting_sheet, "narrower_first", () => {
+    amend_the_bill()
+    expect run_command("{engross_command} --marked") == CommandResult { stdout: "{expected}\n" }
+  })
+}
+
+test "an empty wording gets no braces, and a replacement comes before an earlier insertion"
+    with scenarios {
+  entries = """
+    A p1 l1 w1 after "a" insert "x"
+    A1 to A p1 l1 w1 strike "x"
+    B p1 l1 w2 after "b" insert "y"
+    C p1 l1 w2 strike "b" insert "z"
+    D p1 l1 w3 strike "c"
+    E p1 l1 w4 strike "d"
+    """
+
+  with_bill(entries, "as_listed", () => {
+    write_file("bill", "p1 l1 a b c d")
+    enter(["A1", "A", "B", "C", "D", "E"].map(id => "{id} adopted"))
+    expect run_command(engross_command).stdout.lines()[1..] == ["p1 l1 a z y"]
+    expect run_command("{engross_command} --marked").stdout.lines()[1..]
+      == [`p1 l1 a [C: b] {C: z} {B: y} [D: c] [E: d]`]
   })
 }

@@ -2,6 +2,9 @@
 // no logic with the program: it keeps the text as cells, and works everything out afresh each time.
 import random { Rng }
 import ./agenda { Agenda }
+import ./bill { Bill }
+import ./engrossing
+import ./fit
 import ./lines { BadLine, Problem }
 import ./minutes { Minutes }
 import ./report
@@ -217,6 +220,63 @@ fn expect_as_in(model: Model, sitting: Sitting) {
   }
 }
 
+// The lines of `bill_places`, with empty ones around them.
+const bill_lines: List<Text> = ["p9 l1", "p9 l9", "p9 l10", "p9 l11", "p10 l1", "p11 l1"]
+
+fn words_on(line: Str) -> List<Size> {
+  List<Size>.filled_by(bill_words.size, at => at).filter(at => line_of(bill_places[at]) == line)
+}
+
+// Makes each adopted change in turn, as a clerk would, wiping out whatever it strikes.
+fn Model.engrossed(self, is_marked: Bool) -> List<Text> {
+  var added = List<Text>.filled(2 * bill_words.size, "")
+  var struck_by = List<Text>.filled(bill_words.size, "")
+  for (at, outcome) in @results {
+    if outcome != :adopted or @drafts[at].parent is not none { continue }
+    (cells, wording) = (@drafts[at].cells, @wording(at))
+    if cells[0] % 2 == 0 {
+      for cell in cells {
+        added[cell] = ""
+        struck_by[cell / 2] = "A{at}"
+      }
+    }
+
+    if wording.is_empty() { continue }
+    added[cells[0]] += if is_marked { " \{A{at}: {wording}}" } else { " {wording}" }
+  }
+
+  pending = @fates.count(fate => fate == "pending")
+  var printed: List<Text> = ["# Decisions: {@results.size}. Pending: {pending}."]
+  for line in bill_lines {
+    var text = copy line
+    for at in words_on(line) {
+      fellows = words_on(line).filter(other => struck_by[other] == struck_by[at])
+      if struck_by[at].is_empty() {
+        text += " {bill_words[at]}"
+      } else if is_marked and at == fellows[0] {
+        text += " [{struck_by[at]}: {fellows.map(each => bill_words[each]).join(" ")}]"
+      }
+
+      text += "{added[2 * at]}{added[2 * at + 1]}"
+    }
+
+    printed.push(text)
+  }
+
+  printed
+}
+
+fn expect_engrossed_as_in(model: Model, sitting: Sitting) {
+  written = bill_lines.map(line => "{line} {words_on(line).map(at => bill_words[at]).join(" ")}")
+  bill = Bill.read(written.join("\n"))
+  expect fit.complaints(sitting.agenda.amendments.map(each => each.entry), bill).is_empty()
+  for is_marked in [false, true] {
+    printed = engrossing.engross(sitting, bill, is_marked)
+    expect printed == model.engrossed(is_marked)
+    expect Bill.read(printed.join("\n")).lines == bill.lines
+  }
+}
+
 // Returns how each amendment ended.
 fn run_sitting(seed: u64) -> List<Text> {
   var rng = random.new(seed)
@@ -244,6 +304,7 @@ fn run_sitting(seed: u64) -> List<Text> {
   }
 
   expect sitting.next_question() is none
+  expect_engrossed_as_in(model, sitting)
   model.fates
 }
 
@@ -378,7 +439,9 @@ fn run_late_amendment(seed: u64) -> List<Text> {
     return ["refused"]
   }
 
-  expect_as_in(again, Minutes.read(agenda, model.rules, minutes.text).sitting)
+  sitting = Minutes.read(agenda, model.rules, minutes.text).sitting
+  expect_as_in(again, sitting)
+  expect_engrossed_as_in(again, sitting)
   var effects = List<Text>()
   for at, was in model.fates {
     now = again.fates[at]

@@ -6,7 +6,11 @@ import ./quotes { begins_with, is_quote_of }
 // A line for each wrong entry, in the order given.
 pub fn complaints(entries: [Entry], bill: Bill) -> List<Text> {
   wrong = entries.filter(entry => entry.parent is none and locate(entry, bill) is none)
-  wrong.map(entry => "{entry.id}: the bill has {what_it_has(entry, bill)}{advice(entry, bill)}")
+  if wrong.is_empty() { return [] }
+  concordance = concordance_of(bill)
+  wrong.map(entry => {
+    "{entry.id}: the bill has {what_it_has(entry, bill)}{advice(entry, bill, concordance)}"
+  })
 }
 
 // The indexes of the first and the last word that an entry names, or none if the entry is wrong.
@@ -38,12 +42,28 @@ fn what_it_has(entry: Entry, bill: Bill) -> Text {
   "\"{passage.join(" ")}\" at {entry.start}"
 }
 
+// For each different word of the bill, the indexes at which it stands.
+type Concordance = Map<Text, List<Size>>
+
+fn concordance_of(bill: Bill) -> Concordance {
+  var concordance = Concordance()
+  for at, word in bill.words { concordance.get_or_insert(word, []).push(at) }
+  concordance
+}
+
 // Suggests a place only if there's just one that the clerk can have meant.
-fn advice(entry: Entry, bill: Bill) -> Text {
+fn advice(entry: Entry, bill: Bill, concordance: Concordance) -> Text {
   if entry.thru is not none { return "" }
   (quote, page) = (entry.affected.words().list(), entry.start.page)
+  (from, to) = (bill.count_before((page, 1, 1)), bill.count_before((page + 1, 1, 1)))
+
+  // A page may be of any length, so only the places of the quote's rarest word are tried.
+  rarest = quote.find_min_by(word => concordance.get(word)?.size else 0) else return ""
+  uses = concordance.get(quote[rarest]) else return ""
   var found: (Place, Place)? = none
-  for at in bill.count_before((page, 1, 1))..bill.count_before((page + 1, 1, 1)) {
+  for use in uses {
+    at = use - rarest
+    if not from <= at < to { continue }
     if not begins_with(bill.words[at..].first_items(quote.size), quote) { continue }
     (first, last) = (bill.places[at], bill.places[at + quote.size - 1])
     if entry.action == :after and not first.shares_line(last) { continue }

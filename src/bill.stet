@@ -8,6 +8,26 @@ pub type Bill {
   pub readonly words: List<Text>,
   pub readonly places: List<Place>,  // one for each word
 }
+  claim @places.size == @words.size
+
+  // Places rise, so no two words or lines have the same one.
+  claim every later, place in @places {
+    every earlier in 0..later { @places[earlier].position() < place.position() }
+  }
+
+  claim every later, line in @lines {
+    every earlier in 0..later { @lines[earlier] < line }
+  }
+
+  // The words of a line are numbered without gaps.
+  claim every a, one in @places {
+    every b, other in @places {
+      if one.shares_line(other) { one.word - other.word == a - b }
+    }
+  }
+
+  // Every word is on one of the lines.
+  claim every place in @places { @lines.has((place.page, place.line)) }
 
 // Fails at the first bad line.
 pub fn Bill.read(text: Str) -> Bill {
@@ -32,11 +52,17 @@ fn Bill.add_line(edit self, page: Number, line: Number, words: [Text]) {
 
 // How many of the bill's words stand before this position.
 pub fn Bill.count_before(self, position: Position) -> Size {
+  claim result <= @places.size
+  claim every at, place in @places { (at < result) == (place.position() < position) }
+
   @places.partition_point(place => place.position() < position)
 }
 
 // The index of the word at this position, if the bill has one there.
 pub fn Bill.find(self, position: Position) -> Size? {
+  claim if result is some(at) { at < @places.size }
+  claim every at, place in @places { (result == at) == (place.position() == position) }
+
   at = @count_before(position)
   if at < @places.size and @places[at].position() == position { at } else { none }
 }

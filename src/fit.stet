@@ -2,9 +2,29 @@
 import ./bill { Bill }
 import ./entry { Entry, Place, Position }
 import ./quotes { begins_with, is_quote_of }
+import ./span { ends_at }
+
+// The bill has the first and the last place that the entry names, and its words there.
+pub spec fn quotes_bill(entry: Entry, bill: Bill) -> Bool {
+  first = bill.places.find(entry.start) else return false
+  last = bill.places.find_where(place => ends_at(entry, place)) else return false
+  if last < first { return false }
+  (quote, passage) = (entry.affected.word_list(), bill.words[first..=last])
+  if entry.thru is none { quote == passage } else { quotes.stands_for(quote, passage) }
+}
+
+pub spec fn is_wrong(entry: Entry, bill: Bill) -> Bool {
+  entry.parent is none and not quotes_bill(entry, bill)
+}
 
 // A line for each wrong entry, in the order given.
 pub fn complaints(entries: [Entry], bill: Bill) -> List<Text> {
+  claim result.is_empty() == every entry in entries { not is_wrong(entry, bill) }
+  claim result.size == entries.count(entry => is_wrong(entry, bill))
+  claim every at, entry in entries.filter(each => is_wrong(each, bill)) {
+    result[at].starts_with(entry.id + ": the bill has ")
+  }
+
   wrong = entries.filter(entry => entry.parent is none and locate(entry, bill) is none)
   if wrong.is_empty() { return [] }
   concordance = concordance_of(bill)
@@ -15,6 +35,13 @@ pub fn complaints(entries: [Entry], bill: Bill) -> List<Text> {
 
 // The indexes of the first and the last word that an entry names, or none if the entry is wrong.
 pub fn locate(entry: Entry, bill: Bill) -> (Size, Size)? {
+  claim (result is not none) == quotes_bill(entry, bill)
+  claim if result is some((first, last)) {
+    first <= last < bill.places.size
+      and bill.places[first] == entry.start
+      and ends_at(entry, bill.places[last])
+  }
+
   first = try bill.find(entry.start.position())
   last = try bill.find(end_of(entry))
   if last < first { return none }

@@ -113,7 +113,7 @@ fn Draft.written(self) -> Text {
   "{@start.place()} {@thru.map(end => "thru {end.place()}") else ""} {@motion()}"
 }
 
-fn stands_for(quote: [Text], passage: [Text]) -> Bool {
+fn is_fair_quote(quote: [Text], passage: [Text]) -> Bool {
   dots = quote.find("...") else return passage.first_items(quote.size) == quote
   passage.size >= quote.size - 1
     and passage.first_items(dots) == quote[..dots]
@@ -130,7 +130,7 @@ fn Draft.fault(self, words: [Word]) -> Text? {
     passage = texts(words[first..=last])
   }
 
-  if stands_for(@quote, passage) { none } else { "\"{passage.join(" ")}\" at {@start.place()}" }
+  if is_fair_quote(@quote, passage) { none } else { "\"{passage.join(" ")}\" at {@start.place()}" }
 }
 
 fn Draft.places_meant(self, words: [Word]) -> List<Text> {

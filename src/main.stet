@@ -64,14 +64,29 @@ fn Paper.as_bill(self) -> Bill { in_file(@file, () => Bill.read(@text)) }
 data WrongEntries { sheet: cli.File, complaints: List<Text> }
 
 fn check_against_bill(sheet: cli.File, entries: [Entry], bill: Bill) {
+  claim succeeds == every entry in entries { not fit.is_wrong(entry, bill) }
+
   complaints = fit.complaints(entries, bill)
   if not complaints.is_empty() { fail WrongEntries { sheet, complaints } }
 }
 
 // What's before the chamber, and the papers that say so.
-data Business { sheet: Paper, rules_paper: Paper, bill: Paper?, agenda: Agenda, rules: Rules }
+type Business { sheet: Paper, rules_paper: Paper, bill: Paper?, agenda: Agenda, rules: Rules }
+  // With a bill, nothing that misquotes it is before the chamber.
+  claim if @bill is some(paper) {
+    Bill.read(paper.text) returns read
+      and every each in @agenda.amendments { not fit.is_wrong(each.entry, read) }
+  }
 
 fn Business.new(take sheet: Paper, take rules_paper: Paper, take bill: Paper?) -> Business {
+  claim if succeeds { (result.bill is none) == (old bill is none) }
+
+  // With a bill or without, the sheet passes all that `order` asks, and gives the same agenda.
+  claim if succeeds {
+    read_rules(result.rules_paper.text) == result.rules
+      and Agenda.new(shorthand.read_sheet(result.sheet.text), result.rules) == result.agenda
+  }
+
   rules = in_file(rules_paper.file, () => read_rules(rules_paper.text))
   entries = in_file(sheet.file, () => shorthand.read_sheet(sheet.text))
   if bill is some(paper) {
@@ -90,6 +105,8 @@ fn Business.read(sheet: cli.File, rules: cli.File, bill: cli.File? = none) -> Bu
 }
 
 fn Business.catch_up(edit self) {
+  claim (@bill is none) == (old @bill is none)
+
   (sheet, rules, bill) = (@sheet.reread(), @rules_paper.reread(), @bill.map(each => each.reread()))
   if sheet.text != @sheet.text or rules.text != @rules_paper.text or bill?.text != @bill?.text {
     self = Business(sheet, rules, bill)
@@ -133,6 +150,9 @@ fn order(sheet: cli.File, rules: cli.File) -> u8 {
 
 fn check(sheet: cli.File, rules: cli.File, bill: cli.File) -> u8 {
   claim never uses files except [files.read]
+  claim if succeeds and result == 0 {
+    any Business.read(_, _, _) returned passed { passed.bill is not none }
+  }
 
   _ = Business.read(sheet, rules, bill) catch WrongEntries(wrong) {
     print_lines(wrong.complaints)

@@ -68,6 +68,11 @@ pub spec fn quotes_parent(entry: Entry, parent: Entry) -> Bool {
   if not start.word <= end.word <= inserted.size { return false }
   if entry.thru is none { return quote.is_prefix_of(inserted[start.word - 1..]) }
   passage = inserted[start.word - 1..end.word]
+  stands_for(quote, passage)
+}
+
+// What a quote may be, if `thru` gives the passage's end.
+pub spec fn stands_for(quote: [[u8]], passage: [[u8]]) -> Bool {
   quote.is_prefix_of(passage) or abridges(quote, passage)
 }
 

@@ -60,6 +60,8 @@ pub spec fn strikes(entry: Entry, place: Place) -> Bool {
     and not is_before(last_named(entry), word_at(place))
 }
 
+pub spec fn ends_at(entry: Entry, place: Place) -> Bool { last_named(entry) == word_at(place) }
+
 spec fn is_on(at: Point, word: Word) -> Bool {
   at.0 == word.page and at.1 == word.line and at.2 == 2 * word.number
 }

@@ -16,6 +16,9 @@ pub type Agenda { pub readonly amendments: List<Amendment> }
     if amendment.parent is some(parent) { at < parent < @amendments.size }
   }
 
+  // It amends the bill exactly when its entry names no parent.
+  claim every each in @amendments { (each.parent is none) == (each.entry.parent is none) }
+
   // Its span is just the words that its entry names.
   claim every amendment in @amendments { is_span_of(amendment.span, amendment.entry) }
 

@@ -1,17 +1,25 @@
 // The bill as amended so far.
+part amended_text, engrossing_lemmas
+
 import ./bill { Bill }
-import ./entry { Entry, Number }
+import ./entry { Entry, Number, Place }
 import ./fit
 import ./lines { spaced }
-import ./sitting { Sitting }
+import ./sitting { Decision, Sitting, encloses }
+import ./span { ends_at, strikes }
 
 // The entries of the adopted amendments to the bill, even those that were replaced.
 pub fn adopted_entries(sitting: Sitting) -> List<Entry> {
+  claim result == adoptions(sitting).map(at => entry_at(sitting, at))
+  claim every entry in result { entry.parent is none }
+
   adopted(sitting).map(at => sitting.agenda.amendments[at].entry)
 }
 
 // Their positions in the agenda, in the order of their adoption.
 fn adopted(sitting: Sitting) -> List<Size> {
+  claim result == adoptions(sitting)
+
   sitting.decisions
     .filter(each => each.outcome == :adopted and sitting.parent(each.amendment) is none)
     .map(each => each.amendment)
@@ -20,9 +28,16 @@ fn adopted(sitting: Sitting) -> List<Size> {
 // Those that no wider one has replaced. Strikes come first, since an insertion after a struck word
 // follows the words that replace it, whichever was adopted first.
 fn in_force(sitting: Sitting) -> List<Size> {
+  claim result == counted(sitting)
+
   (amendments, all) = (sitting.agenda.amendments, adopted(sitting))
   spans = all.map(at => amendments[at].span)
   kept = all.filter(at => not spans.any(other => amendments[at].span.overlap(other) == :inside))
+  prove every at in all {
+    spans.any(other => amendments[at].span.overlap(other) == :inside) == is_replaced(sitting, at)
+  }
+
+  prove kept == adoptions(sitting).filter(at => not is_replaced(sitting, at))
   kept.filter(at => amendments[at].entry.action == :strike)
     + kept.filter(at => amendments[at].entry.action == :after)
 }
@@ -31,35 +46,93 @@ fn in_force(sitting: Sitting) -> List<Size> {
 data Cell { word: Text, struck_by: Size? = none, added: List<Size> = [] }
 
 fn cells_of(sitting: Sitting, bill: Bill) -> List<Cell> {
+  proved require fits_adopted(sitting, bill)
+  claim are_cells_of(result, sitting, bill)
+
+  changes = in_force(sitting)
   var cells = bill.words.map(word => Cell { word })
-  for at in in_force(sitting) {
-    entry = sitting.agenda.amendments[at].entry
-    (first, last) = fit.locate(entry, bill) else panic("adopted amendments are checked first")
-    match entry.action {
-      :strike => {
-        for index in first..last + 1 { cells[index].struck_by = at }
-        cells[first].added.push(at)
-      }
-      :after => cells[last].added.push(at)
+  for done, at in changes {
+    invariant cells.size == bill.words.size
+    invariant every index, cell in cells {
+      shows(cell, sitting, changes[..done], bill.words[index], bill.places[index])
     }
+
+    work_in(edit cells, sitting.agenda.amendments[at].entry, at, bill)
   }
 
   cells
 }
 
-// A heading, and then each line of the bill. No adopted amendment may be wrong.
+fn work_in(edit cells: List<Cell>, entry: Entry, at: Size, bill: Bill) {
+  proved require cells.size == bill.words.size
+  claim cells.size == old cells.size
+  claim every index, cell in cells {
+    (was, place) = ((old cells)[index], bill.places[index])
+    cell.word == was.word
+      and cell.struck_by == (if strikes(entry, place) { some(at) } else { was.struck_by })
+      and cell.added == if goes_at(entry, place) { was.added + [at] } else { was.added }
+  }
+
+  (first, last) = fit.locate(entry, bill) else panic("adopted amendments are checked first")
+  match entry.action {
+    :strike => {
+      for index in first..last + 1 { cells[index].struck_by = at }
+      cells[first].added.push(at)
+    }
+    :after => cells[last].added.push(at)
+  }
+}
+
+// A heading, and then each line of the bill.
 pub fn engross(sitting: Sitting, bill: Bill, is_marked: Bool) -> List<Text> {
+  proved require fits_adopted(sitting, bill)
+  claim result.size == bill.lines.size + 1
+  claim every number, (page, line) in bill.lines {
+    is_marked or result[number + 1] == amended_line(sitting, bill, page, line)
+  }
+
   cells = cells_of(sitting, bill)
   pending = sitting.standings.count(standing => standing == :pending)
   heading = "# Decisions: {sitting.decisions.size}. Pending: {pending}."
-  [heading] + bill.lines.map(((page, line)) => {
-    own = cells[bill.count_before((page, line, 1))..bill.count_before((page, line + 1, 1))]
-    parts = if is_marked { marked(sitting, own) } else { plain(sitting, own) }
-    spaced(["p{page} l{line}"] + parts)
-  })
+  [heading] + bill.lines.map(((page, line)) => line_of(sitting, bill, cells, page, line, is_marked))
+}
+
+fn line_of(
+  sitting: Sitting,
+  bill: Bill,
+  cells: [Cell],
+  page: Number,
+  line: Number,
+  is_marked: Bool,
+) -> Text {
+  proved require are_cells_of(cells, sitting, bill)
+  claim is_marked or result == amended_line(sitting, bill, page, line)
+
+  (from, to) = (bill.count_before((page, line, 1)), bill.count_before((page, line + 1, 1)))
+  own = cells[from..to]
+  proof line_is_a_run(bill, page, line, from, to)
+  proof flat_map_same(
+    own,
+    cell => cell_text(sitting, cell),
+    range_list(from, to),
+    index => text_at(sitting, bill, index),
+  )
+  parts = if is_marked { marked(sitting, own) } else { plain(sitting, own) }
+  prove is_marked
+    or parts == indexes_on(bill, page, line).flat_map(index => text_at(sitting, bill, index))
+  labeled(page, line, parts)
+}
+
+fn labeled(page: Number, line: Number, parts: [Text]) -> Text {
+  claim result == written(page, line, parts)
+
+  (label, text) = ("p{page} l{line}", spaced(parts))
+  if text.is_empty() { label } else { "{label} {text}" }
 }
 
 fn plain(sitting: Sitting, cells: [Cell]) -> List<Text> {
+  claim result == cells.flat_map(cell => cell_text(sitting, cell))
+
   cells.flat_map(cell => {
     kept: List<Text> = if cell.struck_by is none { [cell.word] } else { [] }
     kept + cell.added.map(at => sitting.wordings[at])

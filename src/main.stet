@@ -183,6 +183,13 @@ fn engross(
   style: Style,
 ) -> u8 {
   claim never uses files except [files.read]
+  claim if succeeds {
+    any Business.read_minutes(_, _, _) returned found {
+      any Paper.as_bill(_) returned bill {
+        io.printed() == printout(engrossing.engross(found.sitting, bill, style.marked))
+      }
+    }
+  }
 
   sitting = Business.read(sheet, rules).read_minutes(file, io.read_text(file.path())).sitting
   bill = Paper.read(bill_file).as_bill()

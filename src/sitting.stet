@@ -87,6 +87,11 @@ pub fn Sitting.record(edit self, at: Size, outcome: Outcome) {
   claim @agenda == old @agenda and @rules == old @rules
   claim keeps_settled(old @standings, @standings)
 
+  // What was voted on keeps the wording that it had then.
+  claim every other, was in old @standings {
+    if was != :pending or other == at { @wordings[other] == (old @wordings)[other] }
+  }
+
   // Nothing stays pending whose words an adopted amendment has changed, unless a rule says so.
   claim if (old self).has_no_stale_question() { @has_no_stale_question() }
 

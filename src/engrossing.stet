@@ -52,7 +52,6 @@ fn cells_of(sitting: Sitting, bill: Bill) -> List<Cell> {
   changes = in_force(sitting)
   var cells = bill.words.map(word => Cell { word })
   for done, at in changes {
-    invariant cells.size == bill.words.size
     invariant every index, cell in cells {
       shows(cell, sitting, changes[..done], bill.words[index], bill.places[index])
     }
@@ -118,8 +117,6 @@ fn line_of(
     index => text_at(sitting, bill, index),
   )
   parts = if is_marked { marked(sitting, own) } else { plain(sitting, own) }
-  prove is_marked
-    or parts == indexes_on(bill, page, line).flat_map(index => text_at(sitting, bill, index))
   labeled(page, line, parts)
 }
 

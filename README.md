@@ -2,8 +2,9 @@
 
 Reads a chamber's amendment sheet, works out the voting order, and finds nested, identical and
 competing proposals. As a clerk enters results, it prints the next question and explains which
-amendments no longer need a vote. It replaces the reader in python/amendment_sheet.py, and calls that
-module to check that the two agree.
+amendments no longer need a vote. Given the bill, it checks the sheet against it, and prints the bill
+as amended. It replaces the reader in python/amendment_sheet.py, and calls that module to check that
+the two agree.
 
 ## Running it
 Build it with `stet build`, which needs Python 3.11 or later and a C compiler. That writes tmp/main,
@@ -11,17 +12,22 @@ and tmp/main.foreign, which has to stay beside it.
 
     tmp/main compare example/sheet.txt
     tmp/main order example/sheet.txt example/rules.txt
+    tmp/main check example/sheet.txt example/rules.txt example/bill.txt
     printf 'A2 adopted\nA1 adopted\n' | tmp/main vote example/sheet.txt example/rules.txt tmp/minutes.txt
     tmp/main status example/sheet.txt example/rules.txt tmp/minutes.txt
+    tmp/main engross example/sheet.txt example/rules.txt tmp/minutes.txt example/bill.txt
 
 - `compare` reads the sheet with both readers and names each field that differs. It also checks that
   the new reader understands what the Python module writes.
 - `order` lists the amendments in voting order, each with those that it overlaps. It compares them as
   the sheet has them, so two that it calls identical may yet be amended apart.
+- `check` lists the entries that misquote the bill.
 - `vote` takes results as they're typed, one to a line: an id, and `adopted`, `rejected` or
   `withdrawn`. A vote has to be on the next question, but any pending amendment may be withdrawn.
-  Ctrl-D stops it, and running it again carries on. Several desks may share the minutes.
+  Ctrl-D stops it, and running it again carries on. Several desks may share the minutes. If the
+  bill is named after the minutes, an entry that misquotes it is a mistake in the sheet.
 - `status` lists every amendment as pending, decided, withdrawn or fallen.
+- `engross` prints the bill as amended so far.
 
 The `vote` above ends with:
 
@@ -33,8 +39,8 @@ The `vote` above ends with:
 The minutes are plain text. To take back the last result, delete its line. If an amendment reaches the
 sheet after its parent's vote, take it off again, or take back that vote and any after it.
 
-The exit code is 1 if a result was refused or the readers differ, and 2 for a bad file or command line,
-or if the minutes or the output can't be written.
+The exit code is 1 if a result was refused, the readers differ or `check` finds a wrong entry. It's 2
+for a bad file or command line, or if the minutes or the output can't be written.
 
 ## The sheet
 Each line is an entry. In every file, blank lines and lines that begin with # are skipped.
@@ -54,8 +60,8 @@ Each line is an entry. In every file, blank lines and lines that begin with # ar
   does an `after` that has dots: quote only the words just before the insertion. Dots are `...`, `…` or
   `. . .` anywhere in the affected words, even joined to a word. So a bill's own dots can be struck only
   by using `thru`, and can't be quoted in an `after`.
-- **A missing `thru` can't be noticed in a quote without dots.** The entry then strikes just as many
-  words as it quotes.
+- **A missing `thru` can't be noticed in a quote without dots,** unless the bill is given and the quote
+  runs past the end of its line. The entry then strikes just as many words as it quotes.
 - A word is whatever stands between spaces, with its punctuation. Inside quotes, `""` is a quote.
 - Words are compared byte for byte. **Straight and curly apostrophes differ,** so a proposal to insert
   `Minister's` isn't identical to one to insert `Minister’s`, and both may be put. The same goes for
@@ -77,6 +83,38 @@ supplies the rest, as in example/rules.txt:
 
 Two proposals are identical if they affect the same words and insert the same words, as amended. One
 that has amendments pending isn't identical to anything yet.
+
+## The bill
+Each line has a page, a line number and any words, perhaps none. Places must rise, but may skip.
+Numbers and words are as in the sheet, but quotation marks are ordinary characters.
+
+    p3 l12 give notice within thirty days of the
+
+An amendment to the bill is *wrong* unless the bill has its places, and its quoted words there. Without
+`thru` they must all be on that line, and with it they may be shortened. `check` refuses what `order`
+refuses, except that the bill judges entries that quote different words (NOTES.md has one exception).
+It prints `The sheet fits the bill.`, or a line for each wrong entry, in the sheet's order:
+
+    A1: the bill has no p3 l12 w9
+    A2: the bill has "days of" at p3 l12 w5; try p3 l12 w4
+    A3: the bill has "the" at p3 l12 w7; try p3 l12 w7 thru p3 l13 w1
+
+The first form names a missing start, or else a missing `thru`. The second gives the whole passage or,
+without `thru`, as many words as are quoted, up to the line's end. `; try` is added if the entry has no
+`thru`, and its words stand in a row at exactly one place that starts on its page. For a strike they
+may cross lines and pages, and for an `after` only places within one line count.
+
+`engross` prints how many decisions the minutes have and how many amendments are pending, as a comment,
+and then every line of the bill, even if it's been emptied. So its output is itself a bill.
+
+- Only adopted amendments to the bill count, in their wording as amended. One that a wider amendment
+  replaced leaves no trace. Places always count the bill's original words.
+- Words that replace a passage go where its first word stood. An insertion follows its word's place,
+  even if that word ends a struck passage. Insertions at one place are in order of adoption.
+- It refuses what `status` refuses, and a bill against which an adopted amendment is wrong, even a
+  replaced one. Other wrong entries don't stop it.
+- `--marked` keeps struck words in brackets, on each line that has any, and puts inserted words in
+  braces, after the first bracket: `within [A1: thirty days] {A1: ninety days} of the`.
 
 ## How sure it is
 **Proved,** for any sheet, rules and results:
@@ -103,31 +141,45 @@ that has amendments pending isn't identical to anything yet.
 - `vote` announces a result only once it's saved. It then prints a line for that amendment, one for
   each amendment that the result dropped, and the next question. A desk that has seen the minutes
   announces no result if their file is missing.
+- A sheet passes `check` only if no entry is wrong and `order` accepts it. The list of wrong entries has
+  just those that are wrong, in order. The rest of each line, after its id, is only tested.
+- A desk that has the bill holds no sheet with a wrong entry, going by the bill as it last read it.
+- `engross` succeeds only if no adopted amendment is wrong. Without `--marked`, each line of the bill
+  is printed word for word as the rules above say. Each adopted amendment that wasn't replaced is
+  applied exactly once, none of them strikes another's words, and every other word stays where it was.
+  A wording doesn't change once it's been voted on.
+- `check` and `engross` change no file.
 
 **Where the proofs stop.** They cover calls that return, so they don't rule out a crash. They trust
-the standard library to save a file whole, and to make desks take turns. They start from the entries
-and the rules as they were read: the program never sees the bill, so it can't know that a place is
+the standard library to save a file whole, and to make desks take turns. They start from the entries,
+the rules and the bill as they were read. Without the bill, the program can't know that a place is
 right. They take two things as the code works them out, and these are only tested: a proposal's
 wording as amended, and the words of a question. Of those it's proved only that they fit on one line,
-and that a wording is the sheet's own until an amendment to it is adopted.
+and that a wording is the sheet's own until an amendment to it is adopted, and fixed once it's voted on.
 
 **Only tested,** besides those two:
-- Reading the sheet and the rules, and that a valid sheet is accepted.
+- Reading the sheet, the rules and the bill, and that a valid sheet is accepted.
 - The Python module, and its agreement with the new reader. They're compared on slips in a sheet, on
   very short quotes, and on some 138,000 characters, each as a whole quote.
 - Refusing a sheet that goes beyond `max_degree`, or whose entries quote the bill differently.
 - What `order` prints, and what a late amendment does to a sitting.
+- The heading that `engross` prints, what `--marked` prints, and that the output reads as a bill.
 - That the commands pass on the files and the lines that they read, the wording of refusals, and the
   exit codes.
 - Saving through crashes, and from two desks at once.
-- That an open desk keeps up with changes to the sheet and the rules, and refuses a vote on a question
-  that has been reworded since it put it.
+- That an open desk keeps up with changes to the sheet, the rules and the bill, and refuses a vote on a
+  question that has been reworded since it put it.
 
 Random sittings, across lines and pages, are compared with an independent model: their order, overlaps,
-falls, wordings and late amendments.
+falls, wordings, late amendments and engrossed bills, plain and marked. So are `check`'s lines, on random
+bills and entries.
 
 **Checked on every run:** that the minutes fit the sheet and the rules.
 
 With 20,000 amendments, `order` and `status` take a second or two, and so do a thousand results. The
 time for `order` and `status` grows with the square of the sheet's size. If they all amend one parent
 and are adopted, `status` takes about three seconds for 9,000.
+
+With those 20,000 and a bill of 400,000 words, `check` takes a tenth of a second, and `engross` about as
+long as `status`. A quote with `thru` that has dots, or is wrong, takes time for each of its words times
+each of its passage's: about three seconds for 20,000 words quoted from 200,000.

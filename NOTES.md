@@ -1,13 +1,15 @@
 # Notes
 
 ## Open questions
-1. What should `check` say if every entry fits the bill, and `order` still refuses the sheet? That takes
-   a bill with dots of its own. Given `p1 l1 Pay ... $5 a day`, a strike of the whole line may quote
-   just `Pay ... $5`, stopping short. `order` takes those dots for a gap, puts `$5` at word 5, and so
-   refuses another entry that rightly quotes `day` there. The ticket has `check` judge such entries by
-   the bill, but also says that `order` accepts what passes `check`, and answers as before. For now
-   rule 11 wins: `check` refuses that sheet with `order`'s message and exit code 2. Quoting the passage
-   to its last word mends it.
+1. What should the desk do with a bloc that the ticket allows, and the rules below don't? The ticket lets
+   a bloc have any pending amendments. But one of them may have an amendment waiting that the bloc
+   doesn't settle (rule 1), or may fall by the results before it in the bloc, as the second of two rivals
+   that are adopted does (rule 4), or of two copies that are rejected (rule 7). For now the rules win:
+   the whole line is refused, with a message that names that amendment.
+2. May one vote take an amendment together with the amendments to it? For now it may, as the ticket
+   says. They come first in the voting order, so none is waiting at the parent's turn, and the parent is
+   recorded as they amend it. If rule 1 means that the parent needs a later vote of its own, such a bloc
+   should be refused too.
 
 ## Rules that must always hold
 1. An amendment is never put to a vote while an amendment to it is waiting.
@@ -26,6 +28,7 @@
 11. A sheet that passes `check` quotes the bill truly, and `order` accepts it.
 12. A desk that has the bill puts no question, and records no result, from a sheet with a wrong entry.
 13. Only `vote` changes a file, and only the minutes.
+14. A bloc is recorded whole or not at all, and its decisions are read like any others.
 
 ## Other rules
 - The chamber's rules are README.md's five settings, none of which has a default, and the shorthand is
@@ -67,6 +70,14 @@
 - If the question on a desk's screen has been reworded by a change to the sheet or the minutes, the
   vote on it is refused once, and the desk puts it again. A vote on a question that the desk hasn't
   shown is taken if that question is the next, since another desk may have put it.
+- That refusal covers a bloc that has the question on the screen, even if it's no longer the next, or if
+  it's the bloc that would reword it, by adopting a late amendment to it. The desk doesn't put the rest
+  of a bloc, and records them in the words that the sheet and the minutes give when the line is entered.
+- A refused bloc's message names one mistake: the first id, as typed, that's unknown, repeated or not
+  pending, or else the next question, or else the first amendment that can't be decided in its turn.
+- A bloc of withdrawals is refused if withdrawing an amendment makes its parent, also in the bloc, fall
+  as identical. Withdrawing just the parent takes both away.
+- The minutes don't mark a bloc, so deleting only some of its lines takes back only those decisions.
 - Late amendments may be added to the sheet, and count from the next result, as if they had always
   been there. So one may fall at once by an earlier decision. One to a parent that's been voted on
   makes the minutes be refused, unless it would have fallen before that vote. So does one that

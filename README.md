@@ -92,8 +92,8 @@ Numbers and words are as in the sheet, but quotation marks are ordinary characte
 
 An amendment to the bill is *wrong* unless the bill has its places, and its quoted words there. Without
 `thru` they must all be on that line, and with it they may be shortened. `check` refuses what `order`
-refuses, except that the bill judges entries that quote different words (NOTES.md has one exception).
-It prints `The sheet fits the bill.`, or a line for each wrong entry, in the sheet's order:
+refuses, except that the bill judges entries that quote different words. It prints
+`The sheet fits the bill.`, or a line for each wrong entry, in the sheet's order:
 
     A1: the bill has no p3 l12 w9
     A2: the bill has "days of" at p3 l12 w5; try p3 l12 w4
@@ -103,6 +103,11 @@ The first form names a missing start, or else a missing `thru`. The second gives
 without `thru`, as many words as are quoted, up to the line's end. `; try` is added if the entry has no
 `thru`, and its words stand in a row at exactly one place that starts on its page. For a strike they
 may cross lines and pages, and for an `after` only places within one line count.
+
+**A bill's own dots can have a true sheet refused.** Given `p1 l1 Pay ... $5 a day`, a strike of the
+whole line may stop short at `Pay ... $5`. `order` takes those dots for words left out, puts `$5` at
+word 5, and so refuses another entry that rightly quotes `day` there. `check` refuses that sheet as
+`order` does, with exit code 2. Quoting the passage to its last word mends it.
 
 `engross` prints how many decisions the minutes have and how many amendments are pending, as a comment,
 and then every line of the bill, even if it's been emptied. So its output is itself a bill.

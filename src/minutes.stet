@@ -101,6 +101,20 @@ pub fn Minutes.enter(edit self, typed: Str) -> List<Size> {
   }
 
   before = @sitting.standings
+  @add(at, outcome)
+  [at] + others_changed(before, @sitting.standings, at)
+}
+
+// Records one decision, and writes its line.
+fn Minutes.add(edit self, at: Size, outcome: Outcome) {
+  require at < @sitting.standings.size
+  claim @text.starts_with(old @text)
+  claim if succeeds {
+    recorded(old @sitting, at, outcome) == @sitting
+  } else {
+    recorded(old @sitting, at, outcome) is none and self == old self
+  }
+
   spec (was, kept) = (@sitting, kept_lines(@text))
   line = minute(@sitting, at, outcome)
   record(edit @sitting, at, outcome)
@@ -111,8 +125,6 @@ pub fn Minutes.enter(edit self, typed: Str) -> List<Size> {
   proof lines.a_line_is_added(headed, line)
   @text += "{added}{line}\n"
   prove sitting_from(was.agenda, was.rules, kept_lines(headed)) == was
-
-  [at] + others_changed(before, @sitting.standings, at)
 }
 
 // A question as it's put to the chamber.

@@ -1,30 +1,86 @@
 // The terms of the claims about entering a result.
 part of minutes
 
-// A vote on the next question, or the withdrawal of anything that's pending.
-spec fn is_acceptable(sitting: Sitting, typed: [u8]) -> Bool {
-  (at, outcome) = result_in(sitting.agenda, typed) else return false
-  if outcome == :withdrawn {
-    sitting.standings[at] == :pending
-  } else {
-    sitting.next_question() == at
+// A typed line's words, except for the last.
+spec fn ids_in(typed: [u8]) -> [[u8]] {
+  (named, rest) = typed.cut_last(' ')
+  if rest is none { [] } else { named.parts(' ') }
+}
+
+spec fn outcome_in(typed: [u8]) -> Outcome? {
+  word = try typed.cut_last(' ').1
+  if word == "adopted" { return :adopted }
+  if word == "rejected" { return :rejected }
+  if word == "withdrawn" { :withdrawn } else { none }
+}
+
+// The amendments that the line names, in voting order.
+spec fn bloc_in(agenda: Agenda, typed: [u8]) -> [Int] {
+  range_list(0, agenda.amendments.size)
+    .filter(at => ids_in(typed).has(agenda.amendments[at].entry.id))
+}
+
+spec fn is_pending(sitting: Sitting, id: [u8]) -> Bool {
+  any at, each in sitting.agenda.amendments {
+    each.entry.id == id and sitting.standings[at] == :pending
   }
+}
+
+// The line names pending amendments, once each. If it's a vote, one of them is the next question.
+spec fn is_timely(sitting: Sitting, typed: [u8]) -> Bool {
+  outcome = outcome_in(typed) else return false
+  ids = ids_in(typed)
+  (every index, id in ids { is_pending(sitting, id) and not ids[..index].has(id) })
+    and (outcome == :withdrawn
+      or (sitting.next_question() is some(next) and ids.has(sitting.id(next))))
+}
+
+// The sitting once each amendment has had its result in turn, or none if one of them can't.
+spec fn after_bloc(sitting: Sitting, bloc: [Int], outcome: Outcome) -> Sitting? {
+  last = bloc.last() else return sitting
+  before = try after_bloc(sitting, bloc[..bloc.size - 1], outcome)
+  if 0 <= last < before.standings.size { recorded(before, last, outcome) } else { none }
+}
+
+spec fn after_result(sitting: Sitting, typed: [u8]) -> Sitting? {
+  after_bloc(sitting, bloc_in(sitting.agenda, typed), try outcome_in(typed))
+}
+
+spec fn is_acceptable(sitting: Sitting, typed: [u8]) -> Bool {
+  is_timely(sitting, typed) and after_result(sitting, typed) is not none
 }
 
 // Just the result that was typed is added, and whatever was settled stays as it was.
 spec fn takes_result(before: Sitting, typed: [u8], after: Sitting) -> Bool {
-  (at, outcome) = result_in(before.agenda, typed) else return false
-  after.agenda == before.agenda
-    and after.rules == before.rules
-    and after.decisions == before.decisions + [Decision { amendment: at, outcome }]
-    and keeps_settled(before.standings, after.standings)
+  outcome = outcome_in(typed) else return false
+  adds_bloc(before, bloc_in(before.agenda, typed), outcome, after)
 }
 
-// The amendment that was decided last, and then each other one that has changed, once.
+spec fn adds_bloc(before: Sitting, bloc: [Int], outcome: Outcome, after: Sitting) -> Bool {
+  after.agenda == before.agenda
+    and after.rules == before.rules
+    and after.decisions.size == before.decisions.size + bloc.size
+    and after.decisions.starts_with(before.decisions)
+    and keeps_settled(before.standings, after.standings)
+    and every turn, at in bloc {
+      decision = after.decisions[before.decisions.size + turn]
+      decision.amendment == at and decision.outcome == outcome
+    }
+}
+
+spec fn is_rising(positions: [Int]) -> Bool {
+  every i in 1..positions.size { positions[i - 1] < positions[i] }
+}
+
+// The amendments that were just decided, and then each other one that has changed, once.
 spec fn is_news(changed: [Size], before: Sitting, after: Sitting) -> Bool {
+  count = after.decisions.size - before.decisions.size
   before.standings.size == after.standings.size
-    and changed.size > 0
-    and after.decisions.last()?.amendment == changed[0]
+    and 0 < count <= changed.size
+    and (every turn in 0..count {
+      changed[turn] == after.decisions[before.decisions.size + turn].amendment
+    })
+    and is_rising(changed[count..])
     and (every at in changed { at < after.standings.size })
     and every at, standing in after.standings {
       changed.count_of(at) == if standing == before.standings[at] { 0 } else { 1 }

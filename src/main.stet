@@ -20,7 +20,7 @@ data Options { command: Command }
 type Command =
   | order(sheet: cli.File, rules: cli.File)  // list the voting order, and what overlaps
   | check(sheet: cli.File, rules: cli.File, bill: cli.File)  // list what misquotes the bill
-  // enter results, as in "A1 adopted"
+  // enter results, as in "A1 adopted" or "A1 A3 adopted"
   | vote(sheet: cli.File, rules: cli.File, minutes: cli.File, bill: cli.File?)
   | status(sheet: cli.File, rules: cli.File, minutes: cli.File)  // list where each amendment stands
   // print the bill as amended so far

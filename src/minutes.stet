@@ -81,7 +81,8 @@ fn replay(edit sitting: Sitting, line: Str) {
   }
 }
 
-// Adds a result such as "A1 adopted", and returns its amendment and then those that now fall.
+// Adds a result such as "A1 adopted" or "A3 A1 adopted". Returns its amendments and then those that
+// now fall, both in voting order.
 pub fn Minutes.enter(edit self, typed: Str) -> List<Size> {
   // A result only adds to the minutes, and one that's refused leaves them alone.
   claim @text.starts_with(old @text)
@@ -89,20 +90,42 @@ pub fn Minutes.enter(edit self, typed: Str) -> List<Size> {
 
   // A valid result is always taken, and all that it settles is reported.
   claim succeeds == is_acceptable(old @sitting, typed)
+  claim if ids_in(typed).size == 1 { succeeds == is_timely(old @sitting, typed) }
   claim if succeeds { takes_result(old @sitting, typed, @sitting) }
   claim if succeeds { is_news(result, old @sitting, @sitting) }
 
-  (at, outcome) = read_result(@sitting, typed)
+  (bloc, outcome) = read_bloc(@sitting, typed)
+  before = @sitting.standings
 
-  // A vote on anything else is most likely a mistyped id.
-  is_vote = outcome != :withdrawn and @sitting.standings[at] == :pending
-  if is_vote and @sitting.next_question() is some(next) and next != at {
-    fail Problem { message: "the question is on {@sitting.id(next)}, not {@sitting.id(at)}" }
+  // One decision can't fail partway, so it's spared the copy that a bloc needs.
+  if bloc is [at] { @add(at, outcome) } else { self = @with_bloc(bloc, outcome) }
+
+  bloc + others_changed(before, @sitting.standings, bloc)
+}
+
+// Each amendment has to be ready for its result once those before it have had theirs.
+fn Minutes.with_bloc(self, bloc: [Size], outcome: Outcome) -> Minutes {
+  var draft = copy self
+  for at in bloc {
+    check_turn(draft.sitting, at, outcome)
+    draft.add(at, outcome)
   }
 
-  before = @sitting.standings
-  @add(at, outcome)
-  [at] + others_changed(before, @sitting.standings, at)
+  draft
+}
+
+fn check_turn(sitting: Sitting, at: Size, outcome: Outcome) {
+  id = sitting.id(at)
+  if sitting.standings[at] is :fallen(_, decision) {
+    cause = sitting.id(sitting.decisions[decision].amendment)
+    fail Problem {
+      message: "{id} would fall before its turn in the bloc, by the result on {cause}",
+    }
+  }
+
+  if outcome != :withdrawn and sitting.pending_child(at) is some(child) {
+    fail Problem { message: "{sitting.id(child)} amends {id}, and has to be decided first" }
+  }
 }
 
 // Records one decision, and writes its line.
@@ -135,25 +158,28 @@ pub fn Minutes.next_question(self) -> Question? {
   Question { id: @sitting.id(at), words: report.question(@sitting, at) }
 }
 
-// A correction to the sheet or the minutes may have reworded the question since the desk put it.
+// A correction to the sheet or the minutes may have reworded the question since the desk put it. A
+// bloc would reword it too, by adopting an amendment to it that has come since.
 pub fn Minutes.check_against_put(self, typed: Str, put: Question) {
-  (at, outcome) = read_result(@sitting, typed)
-  is_its_vote = outcome != :withdrawn and @sitting.id(at) == put.id
-  if is_its_vote and @next_question() is some(now) and now.id == put.id and now.words != put.words {
+  (bloc, outcome) = read_bloc(@sitting, typed)
+  at = bloc.first_where(each => @sitting.id(each) == put.id) else return
+  is_reworded = report.question(@sitting, at) != put.words
+    or (outcome == :adopted and bloc.any(each => @sitting.parent(each) == at))
+  if outcome != :withdrawn and is_reworded {
     fail Problem { message: "{put.id} has changed since it was put" }
   }
 }
 
-fn others_changed(before: [Standing], after: [Standing], decided: Size) -> List<Size> {
+fn others_changed(before: [Standing], after: [Standing], bloc: [Size]) -> List<Size> {
   require before.size == after.size
-  claim every at in result { at < after.size }
+  claim is_rising(result) and every at in result { at < after.size }
   claim every at, standing in after {
-    result.count_of(at) == if at != decided and standing != before[at] { 1 } else { 0 }
+    result.count_of(at) == if standing != before[at] and not bloc.has(at) { 1 } else { 0 }
   }
 
   var changed = List<Size>()
   for at, standing in after {
-    if at != decided and standing != before[at] { changed.push(at) }
+    if standing != before[at] and not bloc.has(at) { changed.push(at) }
   }
 
   changed
@@ -189,11 +215,47 @@ fn read_result(sitting: Sitting, text: Str) -> (Size, Outcome) {
   }
 
   (id, word) = text.cut(' ')
-  outcome = Outcome.from_name(word else "")
-    else fail Problem { message: "expected an id, and then adopted, rejected or withdrawn" }
+  outcome = read_outcome(word else "")
+  (position_of(sitting, id), outcome)
+}
 
-  at = sitting.agenda.find(id) else fail Problem { message: "{id} isn't on the sheet" }
-  (at, outcome)
+// Returns the pending amendments that a typed line names, in voting order, and their outcome.
+fn read_bloc(sitting: Sitting, typed: Str) -> (List<Size>, Outcome) {
+  claim succeeds == is_timely(sitting, typed)
+  claim if succeeds {
+    result.0 == bloc_in(sitting.agenda, typed) and outcome_in(typed) == result.1
+  }
+
+  (named, word) = typed.cut_last(' ')
+  outcome = read_outcome(word else "")
+  ids = named.split(' ').list()
+  var bloc = List<Size>()
+  for id in ids {
+    at = position_of(sitting, id)
+    if bloc.has(at) { fail Problem { message: "{id} is named twice" } }
+    if sitting.standings[at] != :pending { fail not_pending(sitting, at) }
+    bloc.push(at)
+  }
+
+  // A vote that leaves out the question most likely has a mistyped id.
+  if outcome != :withdrawn and sitting.next_question() is some(next) and not bloc.has(next) {
+    fail Problem { message: "the question is on {sitting.id(next)}, not {ids.join(" or ")}" }
+  }
+
+  (bloc.sorted(), outcome)
+}
+
+fn read_outcome(word: Str) -> Outcome {
+  Outcome.from_name(word)
+    else fail Problem { message: "expected an id, and then adopted, rejected or withdrawn" }
+}
+
+fn position_of(sitting: Sitting, id: Str) -> Size {
+  sitting.agenda.find(id) else fail Problem { message: "{id} isn't on the sheet" }
+}
+
+fn not_pending(sitting: Sitting, at: Size) -> Problem {
+  Problem { message: "{sitting.id(at)} isn't pending ({report.status_line(sitting, at)})" }
 }
 
 fn record(edit sitting: Sitting, at: Size, outcome: Outcome) {
@@ -204,14 +266,13 @@ fn record(edit sitting: Sitting, at: Size, outcome: Outcome) {
   }
 
   sitting.record(at, outcome) catch refusal {
-    id = sitting.id(at)
-    fail Problem {
-      message: match refusal {
-        :not_pending => "{id} isn't pending ({report.status_line(sitting, at)})"
-        // Only a saved vote gets here, since `enter` takes a vote on the next question alone.
-        :waits_for(child) => "{sitting.id(child)} amends {id}, which has been voted on: "
-          + "take the late amendment off the sheet, or take back that vote"
-      },
+    fail match refusal {
+      :not_pending => not_pending(sitting, at)
+      // Only a saved vote gets here, since `enter` refuses a typed one in other words.
+      :waits_for(child) => Problem {
+        message: "{sitting.id(child)} amends {sitting.id(at)}, which has been voted on: "
+          + "take the late amendment off the sheet, or take back that vote",
+      }
     }
   }
 }

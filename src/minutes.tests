@@ -52,6 +52,11 @@ const refusals: List<(Text, Text)> = [
   ("A adopted", "the question is on A1, not A"),
   ("B rejected", "the question is on A1, not B"),
   ("C adopted", "C isn't pending (C withdrawn: in decision 1)"),
+  ("A1 A", "expected an id, and then adopted, rejected or withdrawn"),
+  ("adopted", "expected an id, and then adopted, rejected or withdrawn"),
+  ("A1 C withdrawn", "C isn't pending (C withdrawn: in decision 1)"),
+  ("A1 B A1 withdrawn", "A1 is named twice"),
+  ("A1 A B adopted", "B would fall before its turn in the bloc, by the result on A"),
 ]
 
 test "a result that's refused changes nothing" {
@@ -180,4 +185,25 @@ test "if a late amendment revives one to a parent that's been voted on, that one
 test "a withdrawal reports the amendments that come before it and fall with it" {
   var minutes = reopen("")
   expect minutes.enter("A withdrawn") == [1, 0]
+}
+
+test "a bloc may have a parent with the amendments to it, which are decided first" {
+  var minutes = reopen("")
+  expect minutes.enter("A A1 adopted") == [0, 1, 2]
+  expect minutes.text == "{saved}\n"
+}
+
+test "a bloc isn't withdrawn if that would make one of its own fall" {
+  var minutes = reopen("", twins_of_twins)
+  _ = minutes.enter("X rejected")
+  expect minutes.enter("Y Y1 Y2 withdrawn") fails Problem {
+    message: "Y would fall before its turn in the bloc, by the result on X",
+  }
+
+  expect minutes.enter("Y Y1 withdrawn") == [1, 4, 2, 3]
+}
+
+test "a line of the minutes has just one id" {
+  expect complaint(saved.replace("A1 adopted", "A1 C adopted"), sheet)
+    == "2: expected an id, and then adopted, rejected or withdrawn"
 }

@@ -116,7 +116,7 @@ pub fn Sitting.id(self, at: Size) -> Str { @agenda.amendments[at].entry.id }
 
 pub fn Sitting.parent(self, at: Size) -> Size? { @agenda.amendments[at].parent }
 
-fn Sitting.pending_child(self, at: Size) -> Size? {
+pub fn Sitting.pending_child(self, at: Size) -> Size? {
   require at < @standings.size
   claim (result is not none) == @is_waiting(at)
 

@@ -466,3 +466,73 @@ test "in a thousand fixed sittings, it revives only what fell as identical" {
 
   expect effects.keys().sorted() == ["identical revived", "refused"]
 }
+
+// The ticket's rules for a bloc, and NOTES.md's: each has to be ready for its result in its turn.
+fn Model.after_bloc(self, named: [Size], outcome: Outcome) -> Model? {
+  waiting = @voting_order(none).filter(at => @fates[at] == "pending")
+  bloc = waiting.filter(at => named.has(at))
+  if bloc.size != named.size or (outcome != :withdrawn and bloc[0] != waiting[0]) { return none }
+
+  var after = copy self
+  for at in bloc {
+    if not after.allows(at, outcome) { return none }
+    after.enter(at, outcome)
+  }
+
+  after
+}
+
+// Mostly the next question and others that are pending, in any order, and now and then a slip.
+fn random_bloc(edit rng: Rng, model: Model, waiting: [Size]) -> List<Size> {
+  var named = List<Size>()
+  for turn, at in waiting {
+    if rng.below(8) < if turn == 0 { 7 } else { 2 } { named.push(at) }
+  }
+
+  if named.is_empty() or rng.below(8) == 0 { named.push(rng.below(model.drafts.size)) }
+  rng.shuffle(edit named)
+  named
+}
+
+// Returns what became of each line that had several ids.
+fn run_blocs(seed: u64) -> List<Text> {
+  var rng = random.new(seed)
+  var model = random_model(edit rng), endings = List<Text>()
+  var minutes = Minutes.read(model.agenda(), model.rules, "")
+  order = model.voting_order(none)
+  while model.fates.has("pending") {
+    waiting = order.filter(at => model.fates[at] == "pending")
+    named = random_bloc(edit rng, model, waiting)
+    outcome = pick(edit rng, [Outcome.adopted, :adopted, :rejected, :rejected, :withdrawn])
+    typed = "{named.map(at => "A{at}").join(" ")} {outcome.name}"
+    (before, expected) = (copy minutes, model.after_bloc(named, outcome))
+    changed = minutes.enter(typed) catch problem {
+      expect expected is none and minutes == before
+      if named.size > 1 { endings.push(problem.message) }
+      continue
+    }
+
+    model = expected else panic("accepted {typed}")
+    fallen = waiting.filter(at => model.fates[at] != "pending" and not named.has(at))
+    expect changed
+      == (waiting.filter(at => named.has(at)) + fallen).map(at => position(minutes.sitting, at))
+    expect_as_in(model, minutes.sitting)
+    expect Minutes.read(model.agenda(), model.rules, minutes.text) == minutes
+    if named.size > 1 { endings.push("all {outcome.name}") }
+  }
+
+  expect_engrossed_as_in(model, minutes.sitting)
+  endings
+}
+
+test "any sitting with blocs goes as the model says" (seed: u64) { _ = run_blocs(seed) }
+
+test "so do five hundred fixed ones, whose blocs are taken and refused in every way" {
+  set_time_limit(120s)
+  var endings = List<Text>()
+  for seed in 0..500 { endings += run_blocs(u64(seed)) }
+
+  taken = Outcome.all.map(outcome => "all {outcome.name}")
+  refused: List<Text> = ["named twice", "isn't pending", "question is on", "fall", "decided first"]
+  for phrase in taken + refused { expect endings.any(ending => ending.contains(phrase)) }
+}

@@ -1013,3 +1013,22 @@ test "a bloc isn't recorded against other words than the desk put" with scenario
     expect answer(desk, typed).stdout.contains("A1 decided: adopted")
   })
 }
+
+test "whatever fails, a bloc is saved whole or not at all" with scenarios {
+  with_government(() => {
+    enter(["B1 withdrawn"])
+    check_all_or_nothing(vote_command, input: "G3 G1 G2 adopted", reads: [status_command])
+  })
+}
+
+test "a bloc that's entered at the same time as another is never split" with scenarios {
+  second = each("G1 B3 rejected", "G3 B1 withdrawn", "B3 B4 withdrawn")
+  with_government(() => {
+    check_concurrent(
+      vote_command,
+      vote_command,
+      first_input: "G3 G1 G2 adopted",
+      second_input: second,
+    )
+  })
+}

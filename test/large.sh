@@ -19,3 +19,10 @@ test "$("$PROGRAM" order sheet rules.txt | grep -c 'competes with')" = $((2 * pa
 test "$(grep -c ' decided: ' status)" = $((2 * pages))
 test "$(grep -c ' fallen: ' status)" = $((2 * pages))
 test "$(cut -d ' ' -f 1 status | sort | uniq -d)" = ''
+
+# The same results as one bloc, typed backward, give the same minutes.
+{ cut -d ' ' -f 1 results | tac | tr '\n' ' '; echo adopted; } > bloc
+"$PROGRAM" vote sheet rules.txt bloc-minutes < bloc > out
+cmp minutes bloc-minutes
+{ grep ' decided: ' status; grep ' fallen: ' status; echo 'No question remains.'; } > expected
+tail -n +3 out | cmp expected -

@@ -73,7 +73,7 @@ spec fn is_rising(positions: [Int]) -> Bool {
 }
 
 // The amendments that were just decided, and then each other one that has changed, once.
-spec fn is_news(changed: [Size], before: Sitting, after: Sitting) -> Bool {
+spec fn is_news(changed: [Int], before: Sitting, after: Sitting) -> Bool {
   count = after.decisions.size - before.decisions.size
   before.standings.size == after.standings.size
     and 0 < count <= changed.size

@@ -1,6 +1,6 @@
 // The saved record of a sitting: the rules that decide what falls, and then a line for each result.
 // Everything else is worked out again from those lines.
-part entering, reading_back
+part entering, entering_lemmas, reading_back
 
 import ./agenda { Agenda }
 import ./lines { Problem, is_tidy, kept_lines }
@@ -96,17 +96,37 @@ pub fn Minutes.enter(edit self, typed: Str) -> List<Size> {
 
   (bloc, outcome) = read_bloc(@sitting, typed)
   before = @sitting.standings
+  spec was = @sitting
+  prove if bloc.size == 1 {
+    was.standings[bloc[0]] == :pending and (outcome == :withdrawn or was.next_question() == bloc[0])
+  }
 
   // One decision can't fail partway, so it's spared the copy that a bloc needs.
   if bloc is [at] { @add(at, outcome) } else { self = @with_bloc(bloc, outcome) }
 
-  bloc + others_changed(before, @sitting.standings, bloc)
+  prove after_bloc(was, bloc, outcome) == @sitting
+  proof a_bloc_is_added(was, bloc, outcome, @sitting)
+  fallen = others_changed(before, @sitting.standings, bloc)
+  proof the_news_is_whole(was, bloc, outcome, fallen, @sitting)
+  bloc + fallen
 }
 
 // Each amendment has to be ready for its result once those before it have had theirs.
 fn Minutes.with_bloc(self, bloc: [Size], outcome: Outcome) -> Minutes {
+  proved require every at in bloc { at < @sitting.standings.size }
+  claim if succeeds {
+    after_bloc(@sitting, bloc, outcome) == result.sitting and result.text.starts_with(@text)
+  } else {
+    after_bloc(@sitting, bloc, outcome) is none
+  }
+
   var draft = copy self
-  for at in bloc {
+  for turn, at in bloc {
+    invariant after_bloc(@sitting, bloc[..turn], outcome) == draft.sitting
+    invariant draft.text.starts_with(@text) and draft.sitting.agenda == @sitting.agenda
+
+    prove bloc[..turn + 1][..turn] == bloc[..turn]
+    proof one_refusal_spoils_all(@sitting, bloc, outcome, turn + 1)
     check_turn(draft.sitting, at, outcome)
     draft.add(at, outcome)
   }
@@ -115,6 +135,9 @@ fn Minutes.with_bloc(self, bloc: [Size], outcome: Outcome) -> Minutes {
 }
 
 fn check_turn(sitting: Sitting, at: Size, outcome: Outcome) {
+  require at < sitting.standings.size
+  claim if fails { recorded(sitting, at, outcome) is none }
+
   id = sitting.id(at)
   if sitting.standings[at] is :fallen(_, decision) {
     cause = sitting.id(sitting.decisions[decision].amendment)
@@ -137,6 +160,9 @@ fn Minutes.add(edit self, at: Size, outcome: Outcome) {
   } else {
     recorded(old @sitting, at, outcome) is none and self == old self
   }
+
+  claim if (old @sitting).next_question() == at { succeeds }
+  claim if (old @sitting).standings[at] == :pending and outcome == :withdrawn { succeeds }
 
   spec (was, kept) = (@sitting, kept_lines(@text))
   line = minute(@sitting, at, outcome)
@@ -226,11 +252,26 @@ fn read_bloc(sitting: Sitting, typed: Str) -> (List<Size>, Outcome) {
     result.0 == bloc_in(sitting.agenda, typed) and outcome_in(typed) == result.1
   }
 
+  claim if succeeds {
+    result.0.size == ids_in(typed).size > 0 and is_rising(result.0)
+  }
+
+  claim if succeeds {
+    every at in result.0 { sitting.standings.get(at) == :pending }
+  }
+
+  claim if succeeds and result.1 != :withdrawn {
+    sitting.next_question() is some(next) and result.0.has(next)
+  }
+
   (named, word) = typed.cut_last(' ')
   outcome = read_outcome(word else "")
   ids = named.split(' ').list()
+  prove ids == ids_in(typed)
   var bloc = List<Size>()
-  for id in ids {
+  for index, id in ids {
+    invariant are_named(sitting, bloc, ids[..index])
+
     at = position_of(sitting, id)
     if bloc.has(at) { fail Problem { message: "{id} is named twice" } }
     if sitting.standings[at] != :pending { fail not_pending(sitting, at) }
@@ -242,7 +283,10 @@ fn read_bloc(sitting: Sitting, typed: Str) -> (List<Size>, Outcome) {
     fail Problem { message: "the question is on {sitting.id(next)}, not {ids.join(" or ")}" }
   }
 
-  (bloc.sorted(), outcome)
+  spec as_typed = bloc
+  bloc.sort()
+  proof sorting_gives_the_bloc(sitting, typed, as_typed, bloc)
+  (bloc, outcome)
 }
 
 fn read_outcome(word: Str) -> Outcome {

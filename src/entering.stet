@@ -62,17 +62,34 @@ spec fn adds_bloc(before: Sitting, bloc: [Int], outcome: Outcome, after: Sitting
     and after.decisions.size == before.decisions.size + bloc.size
     and after.decisions.starts_with(before.decisions)
     and keeps_settled(before.standings, after.standings)
+    and (every at, words in before.wordings {
+      after.wordings[at] == words or amends(before.agenda, bloc, outcome, at)
+    })
     and every turn, at in bloc {
       decision = after.decisions[before.decisions.size + turn]
       decision.amendment == at and decision.outcome == outcome
     }
 }
 
+spec fn amends(agenda: Agenda, bloc: [Int], outcome: Outcome, parent: Int) -> Bool {
+  outcome == :adopted and any at in bloc {
+    agenda.amendments.get(at) is some(each) and each.parent is some(found) and found == parent
+  }
+}
+
+spec fn is_voted_on(agenda: Agenda, typed: [u8], at: Int) -> Bool {
+  outcome_in(typed) != :withdrawn and bloc_in(agenda, typed).has(at)
+}
+
+spec fn is_amended(agenda: Agenda, typed: [u8], at: Int) -> Bool {
+  outcome_in(typed) is some(outcome) and amends(agenda, bloc_in(agenda, typed), outcome, at)
+}
+
 spec fn is_rising(positions: [Int]) -> Bool {
   every i in 1..positions.size { positions[i - 1] < positions[i] }
 }
 
-// The amendments that were just decided, and then each other one that has changed, once.
+// The amendments that were just decided, and then each other one that has changed, which fell.
 spec fn is_news(changed: [Int], before: Sitting, after: Sitting) -> Bool {
   count = after.decisions.size - before.decisions.size
   before.standings.size == after.standings.size
@@ -81,7 +98,8 @@ spec fn is_news(changed: [Int], before: Sitting, after: Sitting) -> Bool {
       changed[turn] == after.decisions[before.decisions.size + turn].amendment
     })
     and is_rising(changed[count..])
-    and (every at in changed { at < after.standings.size })
+    and (every at in changed { 0 <= at < after.standings.size })
+    and (every at in changed[count..] { after.standings[at] is :fallen(_, _) })
     and every at, standing in after.standings {
       changed.count_of(at) == if standing == before.standings[at] { 0 } else { 1 }
     }

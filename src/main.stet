@@ -276,6 +276,15 @@ fn add_result(
   claim if succeeds { minutes.sitting.rules == business.rules }
   claim if succeeds { was_entered(saved else [], typed, result, minutes.sitting) }
 
+  // If that's a vote on the question that the desk put, it's in the very words that were put.
+  claim if succeeds and put is some(question) {
+    every at in result {
+      if minutes.sitting.standings[at] is :decided(_) and minutes.sitting.id(at) == question.id {
+        report.question(minutes.sitting, at) == question.words
+      }
+    }
+  }
+
   text = (saved else []).utf8() else fail io.error(file.path(), :not_utf8)
   is_current = text == minutes.text
     and minutes.sitting.agenda == business.agenda

@@ -187,6 +187,14 @@ pub fn Minutes.next_question(self) -> Question? {
 // A correction to the sheet or the minutes may have reworded the question since the desk put it. A
 // bloc would reword it too, by adopting an amendment to it that has come since.
 pub fn Minutes.check_against_put(self, typed: Str, put: Question) {
+  claim if succeeds {
+    every at in 0..@sitting.standings.size {
+      if @sitting.id(at) == put.id and is_voted_on(@sitting.agenda, typed, at) {
+        report.question(@sitting, at) == put.words and not is_amended(@sitting.agenda, typed, at)
+      }
+    }
+  }
+
   (bloc, outcome) = read_bloc(@sitting, typed)
   at = bloc.first_where(each => @sitting.id(each) == put.id) else return
   is_reworded = report.question(@sitting, at) != put.words

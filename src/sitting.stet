@@ -92,6 +92,11 @@ pub fn Sitting.record(edit self, at: Size, outcome: Outcome) {
     if was != :pending or other == at { @wordings[other] == (old @wordings)[other] }
   }
 
+  // Only an adoption changes a wording, and only its parent's.
+  claim every other in 0..@wordings.size {
+    @wordings[other] == (old @wordings)[other] or (outcome == :adopted and @parent(at) == other)
+  }
+
   // Nothing stays pending whose words an adopted amendment has changed, unless a rule says so.
   claim if (old self).has_no_stale_question() { @has_no_stale_question() }
 

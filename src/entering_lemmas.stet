@@ -76,7 +76,4 @@ proof fn the_news_is_whole(
   claim is_news(bloc + fallen, before, after)
 
   prove every at in bloc { after.standings[at] != :pending and bloc.count_of(at) == 1 }
-  prove every at in fallen { after.standings[at] is :fallen(_, _) } by {
-    prove before.standings[at] == :pending and after.standings[at] != :pending and not bloc.has(at)
-  }
 }

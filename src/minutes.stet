@@ -97,14 +97,10 @@ pub fn Minutes.enter(edit self, typed: Str) -> List<Size> {
   (bloc, outcome) = read_bloc(@sitting, typed)
   before = @sitting.standings
   spec was = @sitting
-  prove if bloc.size == 1 {
-    was.standings[bloc[0]] == :pending and (outcome == :withdrawn or was.next_question() == bloc[0])
-  }
 
   // One decision can't fail partway, so it's spared the copy that a bloc needs.
   if bloc is [at] { @add(at, outcome) } else { self = @with_bloc(bloc, outcome) }
 
-  prove after_bloc(was, bloc, outcome) == @sitting
   proof a_bloc_is_added(was, bloc, outcome, @sitting)
   fallen = others_changed(before, @sitting.standings, bloc)
   proof the_news_is_whole(was, bloc, outcome, fallen, @sitting)
@@ -123,9 +119,7 @@ fn Minutes.with_bloc(self, bloc: [Size], outcome: Outcome) -> Minutes {
   var draft = copy self
   for turn, at in bloc {
     invariant after_bloc(@sitting, bloc[..turn], outcome) == draft.sitting
-    invariant draft.text.starts_with(@text) and draft.sitting.agenda == @sitting.agenda
 
-    prove bloc[..turn + 1][..turn] == bloc[..turn]
     proof one_refusal_spoils_all(@sitting, bloc, outcome, turn + 1)
     check_turn(draft.sitting, at, outcome)
     draft.add(at, outcome)

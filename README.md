@@ -22,8 +22,8 @@ and tmp/main.foreign, which has to stay beside it.
 - `order` lists the amendments in voting order, each with those that it overlaps. It compares them as
   the sheet has them, so two that it calls identical may yet be amended apart.
 - `check` lists the entries that misquote the bill.
-- `vote` takes results as they're typed, one to a line: an id, and `adopted`, `rejected` or
-  `withdrawn`. A vote has to be on the next question, but any pending amendment may be withdrawn.
+- `vote` takes results as they're typed, one to a line: one or more ids, and `adopted`, `rejected` or
+  `withdrawn`. A vote has to include the next question, but any pending amendment may be withdrawn.
   Ctrl-D stops it, and running it again carries on. Several desks may share the minutes. If the
   bill is named after the minutes, an entry that misquotes it is a mistake in the sheet.
 - `status` lists every amendment as pending, decided, withdrawn or fallen.
@@ -36,11 +36,24 @@ The `vote` above ends with:
     A4 fallen: it competes with A1, which was adopted in decision 2
     Next question: A5: page 4, line 1, word 1 through page 4, line 6, word 9, strike "The Minister ... by order."
 
-The minutes are plain text. To take back the last result, delete its line. If an amendment reaches the
-sheet after its parent's vote, take it off again, or take back that vote and any after it.
+The minutes are plain text. To take back the last result, delete its line, or each of a bloc's lines. If
+an amendment reaches the sheet after its parent's vote, take it off again, or take back that vote and
+any after it.
 
 The exit code is 1 if a result was refused, the readers differ or `check` finds a wrong entry. It's 2
 for a bad file or command line, or if the minutes or the output can't be written.
+
+## Results en bloc
+A line such as `G3 G1 G2 adopted` gives one result to several pending amendments, wherever they stand in
+the order. They're recorded in voting order, each with its own decision and its own line of the minutes,
+and others fall by each decision as usual. The desk prints the bloc's lines, then those of the amendments
+that fell, and then the next question.
+
+A bloc is recorded whole or not at all. It's refused if:
+- An id isn't on the sheet, isn't pending or is named twice, or a vote leaves out the next question.
+- One of it would fall before its turn, as the second of two rivals does if both are adopted.
+- It would vote on an amendment while an amendment to that one is still pending. Decide that first, or
+  name it in the bloc too. If they're adopted together, the parent is adopted as amended.
 
 ## The sheet
 Each line is an entry. In every file, blank lines and lines that begin with # are skipped.
@@ -123,7 +136,8 @@ and then every line of the bill, even if it's been emptied. So its output is its
 
 ## How sure it is
 **Proved,** for any sheet, rules and results:
-- No amendment is voted on while an amendment to it is pending, and none is decided twice.
+- No amendment is voted on while an amendment to it is pending, and none is decided twice. Here and
+  below, a bloc counts as its decisions, one after another.
 - Every fall points to a recorded decision, and its reason is true and allowed by the rules.
 - After an adoption, nothing that overlaps it stays pending or is voted on, unless one of the two
   `stands` rules for adoptions says so.
@@ -139,13 +153,16 @@ and then every line of the bill, even if it's been emptied. So its output is its
 - `status` prints one line for each amendment, with where it stands. A line that isn't pending names
   the right decision, outcome, amendment and relation.
 - There's a next question as long as anything is pending. The minutes always take a vote on it, and
-  the withdrawal of anything pending. Any other result is refused, and changes nothing. `vote` first
-  checks that the question is still as it put it, and that check is only tested.
+  the withdrawal of anything pending. They take a bloc unless it has one of the faults listed above. Any
+  other result is refused, and changes nothing.
+- A result that's taken adds one decision for each id, in voting order, and no others.
+- A vote on the desk's question, alone or in a bloc, is recorded only in the words that the desk had for
+  it. That those are the words on its screen, and when else that check refuses a vote, are only tested.
 - A result adds to the minutes and keeps all that they held. Read back with the same sheet and rules,
   they give the very same sitting.
-- `vote` announces a result only once it's saved. It then prints a line for that amendment, one for
-  each amendment that the result dropped, and the next question. A desk that has seen the minutes
-  announces no result if their file is missing.
+- `vote` announces a result only once it's saved. It then prints a line for each of its amendments, and
+  one for each that it dropped, both in voting order, and the next question. A desk that has seen the
+  minutes announces no result if their file is missing.
 - A sheet passes `check` only if no entry is wrong and `order` accepts it. The list of wrong entries has
   just those that are wrong, in order. The rest of each line, after its id, is only tested.
 - A desk that has the bill holds no sheet with a wrong entry, going by the bill as it last read it.
@@ -176,14 +193,15 @@ and that a wording is the sheet's own until an amendment to it is adopted, and f
   question that has been reworded since it put it.
 
 Random sittings, across lines and pages, are compared with an independent model: their order, overlaps,
-falls, wordings, late amendments and engrossed bills, plain and marked. So are `check`'s lines, on random
-bills and entries.
+falls, wordings, blocs, late amendments and engrossed bills, plain and marked. So are `check`'s lines, on
+random bills and entries.
 
 **Checked on every run:** that the minutes fit the sheet and the rules.
 
 With 20,000 amendments, `order` and `status` take a second or two, and so do a thousand results. The
 time for `order` and `status` grows with the square of the sheet's size. If they all amend one parent
-and are adopted, `status` takes about three seconds for 9,000.
+and are adopted, `status` takes about three seconds for 9,000. One bloc of all 20,000 takes about three
+seconds too.
 
 With those 20,000 and a bill of 400,000 words, `check` takes a tenth of a second, and `engross` about as
 long as `status`. A quote with `thru` that has dots, or is wrong, takes time for each of its words times

@@ -135,62 +135,70 @@ and then every line of the bill, even if it's been emptied. So its output is its
   braces, after the first bracket: `within [A1: thirty days] {A1: ninety days} of the`.
 
 ## How sure it is
-**Proved,** for any sheet, rules and results:
-- No amendment is voted on while an amendment to it is pending, and none is decided twice. Here and
-  below, a bloc counts as its decisions, one after another.
-- Every fall points to a recorded decision, and its reason is true and allowed by the rules.
-- After an adoption, nothing that overlaps it stays pending or is voted on, unless one of the two
-  `stands` rules for adoptions says so.
-- No question is put twice, except a rejected one when `identical_to_rejected` is `stands`. A proposal
-  that would repeat one falls as soon as it has no amendments pending. One that falls as identical
-  takes no pending amendment with it.
+**Proved,** for any sheet, rules and results. A bloc counts as its decisions, one after another.
+
+Of the sheet:
 - An amendment affects just the words that its place and its quote, or its `thru`, name.
 - The voting order has each entry exactly once, before the parent that it names. Amendments to the same
   text are in the order that the rules give, and ties are as on the sheet.
 - A sheet that repeats an id or misquotes a parent is refused, with or without `thru`.
 - A sheet on which an amendment to the bill has dots and no `thru` is refused, so no question or result
   comes from it. That check refuses no other sheet.
+
+Of the sitting:
+- No amendment is voted on while an amendment to it is pending, and none is decided twice.
+- Every fall points to a recorded decision, and its reason is true and allowed by the rules.
+- After an adoption, nothing that overlaps it stays pending or is voted on, unless `wider_than_adopted`
+  or `rival_insertion` lets it stand.
+- No proposal is voted on twice, except a rejected one when `identical_to_rejected` is `stands`. One that
+  would repeat a vote falls, but never as identical while an amendment to it is pending.
+- As long as anything is pending, there's a next question that's ready for a vote. That it's the first
+  one pending in the voting order is only tested.
 - `status` prints one line for each amendment, with where it stands. A line that isn't pending names
   the right decision, outcome, amendment and relation.
-- There's a next question as long as anything is pending. The minutes always take a vote on it, and
-  the withdrawal of anything pending. They take a bloc unless it has one of the faults listed above. Any
-  other result is refused, and changes nothing.
-- A result that's taken adds one decision for each id, in voting order, and no others.
-- A vote on the desk's question, alone or in a bloc, is recorded only in the words that the desk had for
-  it. That those are the words on its screen, and when else that check refuses a vote, are only tested.
-- A result adds to the minutes and keeps all that they held. Read back with the same sheet and rules,
-  they give the very same sitting.
+
+Of the desk:
+- A result is refused, and changes nothing, if it has one of the faults under "Results en bloc". One
+  without them can always be added to the minutes. That the desk makes no needless refusal of its own
+  is only tested.
+- A result that's taken adds one decision for each id, in voting order, and no others. The minutes keep
+  all that they held. Read back with the same sheet and rules, they give the very same sitting.
+- A vote on the question that a desk remembers putting is recorded in those very words, or not at all.
+  That it always remembers the one on its screen is only tested. **The rest of a bloc, or a question that
+  only another desk put, is recorded as the sheet then has it,** even if it has just been reworded.
 - `vote` announces a result only once it's saved. It then prints a line for each of its amendments, and
-  one for each that it dropped, both in voting order, and the next question. A desk that has seen the
-  minutes announces no result if their file is missing.
+  one for each that it dropped, both in voting order, and the next question.
+- A desk that has seen the minutes announces no result if their file is missing.
+
+Of the bill:
 - A sheet passes `check` only if no entry is wrong and `order` accepts it. The list of wrong entries has
   just those that are wrong, in order. The rest of each line, after its id, is only tested.
-- A desk that has the bill holds no sheet with a wrong entry, going by the bill as it last read it.
+- A desk that has the bill works from no sheet with a wrong entry, going by the bill as it last read it.
 - `engross` succeeds only if no adopted amendment is wrong. Without `--marked`, each line of the bill
   is printed word for word as the rules above say. Each adopted amendment that wasn't replaced is
   applied exactly once, none of them strikes another's words, and every other word stays where it was.
-  A wording doesn't change once it's been voted on.
 - `check` and `engross` change no file.
 
-**Where the proofs stop.** They cover calls that return, so they don't rule out a crash. They trust
-the standard library to save a file whole, and to make desks take turns. They start from the entries,
-the rules and the bill as they were read. Without the bill, the program can't know that a place is
-right. They take two things as the code works them out, and these are only tested: a proposal's
-wording as amended, and the words of a question. Of those it's proved only that they fit on one line,
-and that a wording is the sheet's own until an amendment to it is adopted, and fixed once it's voted on.
+**Where the proofs stop.**
+- They don't rule out a crash. They trust the standard library to save a file whole, and to make desks
+  take turns.
+- They go by the files as they were read. Minutes or a bill that have lost whole lines may still be
+  accepted. Without the bill, a wrong place or a missing `thru` can hide an overlap.
+- Working out a proposal's wording as amended, and the words of a question, is only tested. It's proved
+  just that each fits on one line, and that a wording is the sheet's own until an amendment to it is
+  adopted, and fixed once it's voted on.
 
-**Only tested,** besides those two:
+**Also only tested:**
 - Reading the sheet, the rules and the bill, and that a valid sheet is accepted.
 - The Python module, and its agreement with the new reader. They're compared on slips in a sheet, on
   very short quotes, and on some 138,000 characters, each as a whole quote.
 - Refusing a sheet that goes beyond `max_degree`, or whose entries quote the bill differently.
 - What `order` prints, and what a late amendment does to a sitting.
 - The heading that `engross` prints, what `--marked` prints, and that the output reads as a bill.
-- That the commands pass on the files and the lines that they read, the wording of refusals, and the
-  exit codes.
+- That each command uses the files and the typed lines that it's given, the wording of refusals, and
+  the exit codes.
 - Saving through crashes, and from two desks at once.
-- That an open desk keeps up with changes to the sheet, the rules and the bill, and refuses a vote on a
-  question that has been reworded since it put it.
+- That an open desk keeps up with changes to the sheet, the rules and the bill.
 
 Random sittings, across lines and pages, are compared with an independent model: their order, overlaps,
 falls, wordings, blocs, late amendments and engrossed bills, plain and marked. So are `check`'s lines, on
@@ -206,3 +214,6 @@ seconds too.
 With those 20,000 and a bill of 400,000 words, `check` takes a tenth of a second, and `engross` about as
 long as `status`. A quote with `thru` that has dots, or is wrong, takes time for each of its words times
 each of its passage's: about three seconds for 20,000 words quoted from 200,000.
+
+If 20,000 amendments all compete for one word, `order` prints 3 GB, and needs some 20 seconds and 9 GB of
+memory.

@@ -54,3 +54,67 @@ these things only tested. The program as committed has none of them.
 - `Sitting.next_question` prefers the last amendment in the voting order, when that one is ready.
 - `announce_result` passes on no question to compare the vote with, once the minutes have begun.
 - `add_result` refuses every line of more than 20 bytes.
+
+## 2027-01-09, at d23ef10 (a second look)
+**One bug, of speed, in two forms. No wrong answer, lost result or panic was found.** This review went
+where the one above didn't. All of this was tried on the built program:
+- Some 450 random sittings at two open desks, with amendments to any depth, 900 late amendments, 200
+  results taken back and 250 rewritings of `order`. Each answer agreed with `status`, and each engrossed
+  bill read back as a bill. Every true sheet passed `check`, however its quotes were shortened, and 350
+  entries that followed a `; try` then fitted.
+- A desk at a terminal, with stray keys and Ctrl-D in mid-line. Files replaced by renaming, links
+  pointed elsewhere and the whole folder swapped, all under an open desk.
+- Minutes as a pipe, a folder or a dangling link, with odd names, owners and modes, and with no room to
+  write. Files named in the wrong order, closed streams, and the largest places and `max_degree`.
+- `compare` through a link, with a bare environment, beside stray Python modules, and on a 40 MB sheet.
+- Long wordings, long passages, and a whole new bill as one amendment.
+
+### The bug: many amendments with the same long wording take minutes
+README.md says that with 20,000 amendments, `order` and `status` take a second or two, and one bloc of
+them about three. That fails for a filibuster that repeats one paragraph. Both forms use these:
+
+    rules=example/rules.txt
+    text=$(yes clause | head -300 | xargs)
+
+1. **`order`, with the same paragraph inserted at 20,000 places.**
+
+       seq 20000 | sed "s/.*/A& p& l1 w1 after \"the\" insert \"$text\"/" > tmp/sheet
+       tmp/main order tmp/sheet $rules > tmp/out
+
+   It should take seconds. Nothing overlaps, so it prints just a line for each, unlike case 10 above.
+   With `& $text` as the wording, which makes each one different, it takes 2.4 seconds. The program gave
+   the right list, but took **107 seconds, and 128** on another run. With 100 words it took 19 seconds,
+   and with 1,000 it took three minutes. For 5,000 amendments of 300 words it took 2.5 seconds.
+2. **`vote` and `status`, with 20,000 rivals that differ only in their last word.**
+
+       seq -w 20000 | sed "s/.*/A& p1 l1 w1 after \"the\" insert \"$text &\"/" > tmp/sheet
+       echo $(seq -f A%05g 20000) rejected | tmp/main vote tmp/sheet $rules tmp/rivals > tmp/out
+       tmp/main status tmp/sheet $rules tmp/rivals > tmp/out
+
+   These should take seconds too. All were rightly rejected, but the bloc took **95 seconds,** and
+   `status` then took **59.** With `& $text`, so that they differ in their first word, `status` takes 3.5
+   seconds, though the bloc still takes 29.
+
+### For the owner to decide
+These follow from README.md or NOTES.md, and add to the ten above. The worst come first. The first five
+use the files in example/.
+
+11. **Engrossing an engrossed bill inserts the words twice.** Take A6 alone as the sheet, adopt it, and
+    give `engross` its own output as the bill. It prints `The Minister or an inspector or an inspector
+    may`, with exit code 0. A clerk who keeps the latest print as "the bill" would meet this. Should
+    `engross` refuse a bill whose heading shows that it already has these decisions?
+12. **A file that's cut in mid-line can be read as whole.** With bill.txt less its last five bytes,
+    `engross` after `A2 A1 adopted` ends the bill with `by or`. A sheet that's cut just before A1's
+    `insert` passes `check`, and A1 becomes a bare strike. Should a last line without its LF get a warning?
+13. **Nothing notices that a pending amendment has left the sheet.** After `A2 A1 adopted` and
+    `A5 rejected`, delete the last line, A7. The desk then puts A6, and takes the vote. Once the sheet is
+    restored, the minutes are refused, and the message takes A7 for a late amendment.
+14. **An amendment numbered `#4` is a comment.** With A4 written so, `check` says that the sheet fits,
+    and `compare` that both readers agree, on six entries. `#A2 adopted` at the prompt gets no answer.
+    Should a comment that would be an entry or a result without its `#` get a warning?
+15. **A mistyped name for the minutes begins a second sitting.** After `A2 A1 adopted`, a desk opened on
+    another name takes `A2 rejected`. The only sign is "The minutes have 0 decisions."
+16. **Two more shapes are slow, on a bill of 400,000 words.** If 20,000 amendments each strike from some
+    word to the bill's end, with dots, `check` takes a minute, and for 1,000 it takes three seconds. If
+    one amendment inserts a whole new bill, and 5,000 amendments to it are adopted, `status` takes 32
+    seconds, and for 1,000 it takes six.

@@ -1032,3 +1032,102 @@ test "a bloc that's entered at the same time as another is never split" with sce
     )
   })
 }
+
+const example_sheet = """
+  A1 p3 l12 w4 strike "thirty days" insert "sixty days"
+  A2 to A1 p3 l12 w1 strike "sixty" insert "ninety"
+  A3 p3 l12 w4 strike "thirty days" insert "ninety days"
+  A4 p3 l12 w4 strike "thirty days" insert "one year"
+  A5 p4 l1 w1 thru p4 l6 w9 strike "The Minister ... by order."
+  A6 p4 l1 w2 after "Minister" insert "or an inspector"
+  A7 to A6 p4 l1 w3 after "inspector" insert "of rivers"
+  """
+
+fn with_example(scene: fn()) { with_bill(example_sheet, "wider_first", scene) }
+
+fn not_recorded(reasons: [Text]) -> Text {
+  reasons.map(reason => "amendments: not recorded: {reason}\n").join("")
+}
+
+fn a1_inserting(words: Str) -> Text {
+  "page 3, line 12, word 4, strike \"thirty days\" and insert \"{words}\""
+}
+
+const put_a2 = `Next question: A2: in A1, word 1, strike "sixty" and insert "ninety"`
+
+test "a bloc is refused once if it names an amendment that has been corrected" with scenarios {
+  with_example(() => {
+    desk = open_desk()
+    replace_in("sheet", "sixty days", "sixty years")
+    expect answer(desk, "A2 A1 adopted") == CommandResult {
+      stdout: "{put_a2}\n",
+      stderr: not_recorded(["A1 has changed: {a1_inserting("sixty years")}"]),
+    }
+
+    expect read_file("minutes") is none
+    expect answer(desk, "A2 A1 adopted").stdout.contains("A1 decided: adopted in decision 2")
+  })
+}
+
+test "so is a vote on a corrected question that only another desk put" with scenarios {
+  with_example(() => {
+    desk = open_desk()
+    enter(["A2 adopted"])
+    replace_in("sheet", "sixty days", "sixty years")
+    expect answer(desk, "A1 adopted") == CommandResult {
+      stdout: "Next question: A1 as amended: {a1_inserting("ninety years")}\n",
+      stderr: not_recorded(["A1 has changed: {a1_inserting("ninety years")}"]),
+    }
+
+    expect answer(desk, "A1 adopted").stdout.starts_with("A1 decided: adopted in decision 2\n")
+  })
+}
+
+test "each corrected amendment gets a line, in voting order" with scenarios {
+  with_example(() => {
+    desk = open_desk()
+    replace_in("sheet", "p4 l6 w9", "p4 l6 w8")
+    replace_in("sheet", "sixty days", "sixty years")
+    replace_in("sheet", "\"ninety\"", "\"nine\"")
+    replace_in("sheet", "one year", "two years")
+    expect answer(desk, "A5 A1 A2 rejected").stderr == not_recorded([
+      "A2 has changed since it was put",
+      "A1 has changed: {a1_inserting("sixty years")}",
+      "A5 has changed: page 4, line 1, word 1 through page 4, line 6, word 8, "
+        + `strike "The Minister ... by order."`,
+    ])
+    expect answer(desk, "A5 A1 A2 rejected").stderr == ""
+
+    // That vote didn't name A4, and the desk then put A3.
+    expect answer(desk, "A3 A4 rejected").stderr
+      == not_recorded(["A4 has changed: {a1_inserting("two years")}"])
+  })
+}
+
+test "no warning is due for a withdrawal, or once a vote has led to the corrected question"
+    with scenarios {
+  with_example(() => {
+    desk = open_desk()
+    replace_in("sheet", "sixty days", "sixty years")
+    replace_in("sheet", "of rivers", "of lakes")
+    replace_in("sheet", "A3 p3 l12 w4", "# Moved\nA3  p3 l12 w4")
+    for typed in ["A7 withdrawn", "A2 adopted", "A3 A1 rejected"] {
+      expect answer(desk, typed).stderr == ""
+    }
+  })
+}
+
+test "a corrected question that's no longer the next is shown before its vote is taken"
+    with scenarios {
+  with_example(() => {
+    desk = open_desk()
+    replace_in("sheet", "\"ninety\"", "\"nine\"\nL1 p1 l1 w1 strike \"a\"")
+    expect answer(desk, "L1 A2 adopted") == CommandResult {
+      stdout: "A2 pending: in A1, word 1, strike \"sixty\" and insert \"nine\"\n"
+        + "Next question: L1: page 1, line 1, word 1, strike \"a\"\n",
+      stderr: not_recorded(["A2 has changed since it was put"]),
+    }
+
+    expect answer(desk, "L1 A2 adopted").stdout.contains("A2 decided: adopted in decision 2")
+  })
+}

@@ -1131,3 +1131,42 @@ test "a corrected question that's no longer the next is shown before its vote is
     expect answer(desk, "L1 A2 adopted").stdout.contains("A2 decided: adopted in decision 2")
   })
 }
+
+test "neither a withdrawal nor another refusal uses up the warning" with scenarios {
+  with_example(() => {
+    desk = open_desk()
+    replace_in("sheet", "\"ninety\"", "\"nine\"")
+    first = each("A2 adoptd", "A6 withdrawn", "A1 adopted", "A2 A9 adopted")
+    expect answer(desk, first).stdout.ends_with("insert \"nine\"\n")
+    expect answer(desk, "A2 adopted").stderr == not_recorded(["A2 has changed since it was put"])
+    expect answer(desk, "A2 adopted").stdout.starts_with("A2 decided: adopted")
+  })
+}
+
+test "a sitting without corrections gets no warning after a slip or a withdrawal" with scenarios {
+  expected = """
+    The minutes have 0 decisions.
+    {put_a2}
+    {put_a2}
+    A6 withdrawn: in decision 1
+    {put_a2}
+    A2 decided: adopted in decision 2
+    A1 decided: adopted in decision 3
+    No question remains.
+    """
+
+  entries = """
+    A1 p3 l12 w4 strike "thirty days" insert "sixty years"
+    A2 to A1 p3 l12 w1 strike "sixty" insert "ninety"
+    A6 p4 l1 w2 after "Minister" insert "or an inspector"
+    """
+
+  with_bill(entries, "wider_first", () => {
+    expect run_command(vote_command, input: "A2 adoptd\nA6 withdrawn\nA2 A1 adopted\n")
+      == CommandResult {
+        exit_code: 1,
+        stdout: "{expected}\n",
+        stderr: not_recorded(["expected an id, and then adopted, rejected or withdrawn"]),
+      }
+  })
+}

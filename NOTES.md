@@ -29,6 +29,8 @@
 12. A desk that has the bill puts no question, and records no result, from a sheet with a wrong entry.
 13. Only `vote` changes a file, and only the minutes.
 14. A bloc is recorded whole or not at all, and its decisions are read like any others.
+15. An open desk records no vote on an amendment that it has seen corrected until it has shown the new
+    words.
 
 ## Other rules
 - The chamber's rules are README.md's five settings, none of which has a default, and the shorthand is
@@ -71,10 +73,16 @@
   vote on it is refused once, and the desk puts it again. A vote on a question that the desk hasn't
   shown is taken if that question is the next, since another desk may have put it.
 - That refusal covers a bloc that has the question on the screen, even if it's no longer the next, or if
-  it's the bloc that would reword it, by adopting a late amendment to it. The desk doesn't put the rest
-  of a bloc, and records them in the words that the sheet and the minutes give when the line is entered.
+  it's the bloc that would reword it, by adopting a late amendment to it.
+- A correction is any change to an entry's parent, place or words, but not to its spacing or its row on
+  the sheet. It counts even if the entry was off the sheet in between, or if the desk has since seen it
+  changed back. An amendment that's adopted to a proposal doesn't correct it, so the warning for that
+  rewording ends whenever the desk puts the question again.
+- If the question on the screen was corrected and is no longer the next, its refusal also prints its line
+  as `status` has it, before the next question, since nothing else would show the new words.
 - A refused bloc's message names one mistake: the first id, as typed, that's unknown, repeated or not
   pending, or else the next question, or else the first amendment that can't be decided in its turn.
+  Warnings that amendments have changed come before that last kind.
 - A bloc of withdrawals is refused if withdrawing an amendment makes its parent, also in the bloc, fall
   as identical. Withdrawing just the parent takes both away.
 - The minutes don't mark a bloc, so deleting only some of its lines takes back only those decisions.

@@ -55,6 +55,17 @@ A bloc is recorded whole or not at all. It's refused if:
 - It would vote on an amendment while an amendment to that one is still pending. Decide that first, or
   name it in the bloc too. If they're adopted together, the parent is adopted as amended.
 
+## Changes under an open desk
+A vote is refused once if it names an amendment whose place or words have been corrected since the desk
+first read its entry. Each gets a line, in voting order. The first form is for the question on the screen:
+
+    not recorded: A2 has changed since it was put
+    not recorded: A1 has changed: page 3, line 12, word 4, strike "thirty days" and insert "sixty years"
+
+Typed again, the vote is taken. There's no warning if the desk, on recording a vote, has since put the
+amendment as corrected. A withdrawal needs no warning, and neither it nor another refusal uses one up.
+**A desk can't notice a correction made before it read the entry,** as when it's opened afterward.
+
 ## The sheet
 Each line is an entry. In every file, blank lines and lines that begin with # are skipped.
 
@@ -164,8 +175,11 @@ Of the desk:
 - A result that's taken adds one decision for each id, in voting order, and no others. The minutes keep
   all that they held. Read back with the same sheet and rules, they give the very same sitting.
 - A vote on the question that a desk remembers putting is recorded in those very words, or not at all.
-  That it always remembers the one on its screen is only tested. **The rest of a bloc, or a question that
-  only another desk put, is recorded as the sheet then has it,** even if it has just been reworded.
+  That it always remembers the one on its screen is only tested.
+- A desk owes a warning for each entry that differs from when it last read it, and records no vote on
+  that amendment while it does. A refusal that uses up a warning has the new words, unless they're the
+  next question. That it's printed, and that only such a refusal or a recorded vote uses one up, is only
+  tested.
 - `vote` announces a result only once it's saved. It then prints a line for each of its amendments, and
   one for each that it dropped, both in voting order, and the next question.
 - A desk that has seen the minutes announces no result if their file is missing.

@@ -5,6 +5,7 @@ import system
 import ./agenda { Agenda }
 import ./bill { Bill }
 import ./comparison
+import ./corrections { Corrections, Refused }
 import ./engrossing
 import ./entry { Entry }
 import ./fit
@@ -35,7 +36,7 @@ Options is cli.Cli { command as "COMMAND" }
 Style is cli.Cli
 
 // Only a result changes a file, and the limits in package.stet say which one.
-claim never uses files except [files.read, announce_result]
+claim never uses files except [files.read, Desk.announce_result]
 
 // Puts the file's name on any mistake that `parse` finds in it.
 fn in_file<T: Owned>(file: cli.File, parse: fn() -> T fails BadLine | Problem) -> T {
@@ -198,104 +199,123 @@ fn engross(
   0
 }
 
-// A result that can't be recorded. Unlike a Problem, it doesn't end the sitting.
-data Refused { message: Text }
+// What `vote` keeps from one result to the next.
+type Desk { file: cli.File, business: Business, minutes: Minutes, corrections: Corrections }
+  // Whatever sheet the desk works from, it has looked for corrections in it.
+  claim @corrections.has_read(@minutes.sitting.agenda)
 
 // Takes results from standard input until it ends. Returns 1 if any was refused.
 fn vote(sheet: cli.File, rules: cli.File, file: cli.File, bill: cli.File?) -> u8 {
-  var business = Business.read(sheet, rules, bill)
+  business = Business.read(sheet, rules, bill)
   saved = io.read_text(file.path()) catch io.Error { reason: :missing, .. } { "" }
-  var minutes = business.read_minutes(file, saved), exit_code: u8 = 0
+  minutes = business.read_minutes(file, saved)
   recorded = minutes.sitting.decisions.size.with_noun("decision", "decisions")
   print_lines(["The minutes have {recorded}.", report.next_question(minutes.sitting)])
 
+  corrections = Corrections(business.agenda)
+  var desk = Desk { file, business, minutes, corrections }, exit_code: u8 = 0
   io.each_stdin_line(line => {
     typed = lines.tidy(line.utf8_lossy())
     if lines.is_skipped(typed) { return }
-    announce_result(edit business, edit minutes, file, typed) catch Refused(refused) {
-      complain("not recorded: {refused.message}")
+    desk.announce_result(typed) catch Refused(refused) {
+      for reason in refused.reasons { complain("not recorded: {reason}") }
       exit_code = 1
-      print_lines([report.next_question(minutes.sitting)])
+      print_lines(refused.notes + [report.next_question(desk.minutes.sitting)])
     }
   })
 
   exit_code
 }
 
-fn announce_result(edit business: Business, edit minutes: Minutes, file: cli.File, typed: Str) {
+fn Desk.announce_result(edit self, typed: Str) {
   // Nothing is announced until it's safely on disk.
   claim before io.write_stdout(_) { io.update returned _ }
 
   // Minutes that the desk has seen are only ever added to, and never begun again.
-  claim if succeeds and not (old minutes).text.is_empty() {
-    last add_result(_, _, _, saved, _, _) returned _
+  claim if succeeds and not (old @minutes).text.is_empty() {
+    last Desk.add_result(_, saved, _, _) returned _
       and saved is some(kept)
-      and minutes.text.starts_with(kept)
+      and @minutes.text.starts_with(kept)
   }
 
   // It prints the line of each amendment that the result settled, and then the next question.
   claim if succeeds {
-    last add_result(_, _, _, saved, said, _) returned changed
+    last Desk.add_result(_, saved, said, _) returned changed
       and said == typed
-      and was_entered(saved else [], typed, changed, minutes.sitting)
-      and io.printed() == printout(report.news(minutes.sitting, changed))
+      and was_entered(saved else [], typed, changed, @minutes.sitting)
+      and io.printed() == printout(report.news(@minutes.sitting, changed))
   }
 
-  (put, is_begun) = (minutes.next_question(), not minutes.text.is_empty())
+  (path, put, is_begun) = (@file.path(), @minutes.next_question(), not @minutes.text.is_empty())
   var changed = List<Size>()
-  io.update(file.path(), saved => {
+  io.update(path, saved => {
     claim if succeeds {
-      result == minutes.text.bytes and result.starts_with(saved else [])
+      result == @minutes.text.bytes and result.starts_with(saved else [])
     }
 
-    if is_begun and saved is none { fail io.error(file.path(), :missing) }
+    if is_begun and saved is none { fail io.error(path, :missing) }
 
     // This comes after the minutes are read, so it has any amendment that another desk put in them.
-    business.catch_up()
-    changed = add_result(business, edit minutes, file, saved, typed, put)
-    copy minutes.text.bytes
+    @business.catch_up()
+    changed = @add_result(saved, typed, put)
+    copy @minutes.text.bytes
   })
 
-  print_lines(report.news(minutes.sitting, changed))
+  print_lines(report.news(@minutes.sitting, changed))
+  if @minutes.sitting.decisions.last()?.outcome != :withdrawn {
+    @corrections.move_on(@minutes.sitting)
+  }
 }
 
 // Desks that share the file take turns, and each first catches up with what the others have saved.
-fn add_result(
-  business: Business,
-  edit minutes: Minutes,
-  file: cli.File,
-  saved: [u8]?,
-  typed: Str,
-  put: Question?,
-) -> List<Size> {
+fn Desk.add_result(edit self, saved: [u8]?, typed: Str, put: Question?) -> List<Size> {
   // Whoever saved it, nothing in the file is lost or changed.
-  claim if succeeds { minutes.text.starts_with(saved else []) }
+  claim if succeeds { @minutes.text.starts_with(saved else []) }
 
-  // The result is judged by the sheet and the rules that are given, whatever the desk had before.
-  claim if succeeds { minutes.sitting.agenda == business.agenda }
-  claim if succeeds { minutes.sitting.rules == business.rules }
-  claim if succeeds { was_entered(saved else [], typed, result, minutes.sitting) }
+  // The result is judged by the latest sheet and rules, whatever the minutes were last read with.
+  claim if succeeds { @minutes.sitting.agenda == (old @business).agenda }
+  claim if succeeds { @minutes.sitting.rules == (old @business).rules }
+  claim if succeeds { was_entered(saved else [], typed, result, @minutes.sitting) }
 
   // If that's a vote on the question that the desk put, it's in the very words that were put.
   claim if succeeds and put is some(question) {
     every at in result {
-      if minutes.sitting.standings[at] is :decided(_) and minutes.sitting.id(at) == question.id {
-        report.question(minutes.sitting, at) == question.words
+      if @minutes.sitting.standings[at] is :decided(_) and @minutes.sitting.id(at) == question.id {
+        report.question(@minutes.sitting, at) == question.words
       }
     }
   }
 
-  text = (saved else []).utf8() else fail io.error(file.path(), :not_utf8)
-  is_current = text == minutes.text
-    and minutes.sitting.agenda == business.agenda
-    and minutes.sitting.rules == business.rules
-  if not is_current { minutes = business.read_minutes(file, text) }
+  // No vote is on an amendment whose warning is owed, or whose entry differs from the one last
+  // read.
+  claim if succeeds {
+    every at in result {
+      entry = @minutes.sitting.agenda.amendments[at].entry
+      if @minutes.sitting.standings[at] is :decided(_) {
+        not (old @corrections).owed.has(entry.id)
+          and ((old @corrections).entries.get(entry.id) else entry) == entry
+      }
+    }
+  }
+
+  // A result that's taken uses up no warning here.
+  claim if succeeds { @corrections.follows(old @corrections) }
+
+  text = (saved else []).utf8() else fail io.error(@file.path(), :not_utf8)
+  is_current = text == @minutes.text
+    and @minutes.sitting.agenda == @business.agenda
+    and @minutes.sitting.rules == @business.rules
+  if not is_current {
+    @minutes = @business.read_minutes(@file, text)
+    @corrections.read(@business.agenda)
+  }
 
   {
-    if put is some(question) { minutes.check_against_put(typed, question) }
-    minutes.enter(typed)
-  } catch problem {
-    fail Refused { message: problem.message }
+    changed = @minutes.changed_in(typed, put, @corrections.owed)
+    if not changed.is_empty() { fail @corrections.warn(@minutes.sitting, changed, put?.id) }
+    @minutes.enter(typed)
+  } catch Problem(problem) {
+    fail Refused { reasons: [problem.message] }
   }
 }
 

@@ -178,24 +178,32 @@ pub fn Minutes.next_question(self) -> Question? {
   Question { id: @sitting.id(at), words: report.question(@sitting, at) }
 }
 
-// A correction to the sheet or the minutes may have reworded the question since the desk put it. A
-// bloc would reword it too, by adopting an amendment to it that has come since.
-pub fn Minutes.check_against_put(self, typed: Str, put: Question) {
+// The amendments that the line votes on, and that the chamber may have heard in other words, in
+// voting order. Those are the corrected ones, and the question that the desk put if it's reworded.
+pub fn Minutes.changed_in(self, typed: Str, put: Question?, corrected: Set<Text>) -> List<Size> {
   claim if succeeds {
     every at in 0..@sitting.standings.size {
-      if @sitting.id(at) == put.id and is_voted_on(@sitting.agenda, typed, at) {
-        report.question(@sitting, at) == put.words and not is_amended(@sitting.agenda, typed, at)
+      if is_voted_on(@sitting.agenda, typed, at) and not result.has(at) {
+        not corrected.has(@sitting.id(at))
+          and if put is some(question) and @sitting.id(at) == question.id {
+            report.question(@sitting, at) == question.words
+              and not is_amended(@sitting.agenda, typed, at)
+          }
       }
     }
   }
 
   (bloc, outcome) = read_bloc(@sitting, typed)
-  at = bloc.first_where(each => @sitting.id(each) == put.id) else return
-  is_reworded = report.question(@sitting, at) != put.words
-    or (outcome == :adopted and bloc.any(each => @sitting.parent(each) == at))
-  if outcome != :withdrawn and is_reworded {
-    fail Problem { message: "{put.id} has changed since it was put" }
-  }
+  if outcome == :withdrawn { return [] }
+  bloc.filter(at => {
+    if corrected.has(@sitting.id(at)) { return true }
+    question = put else return false
+
+    // A bloc would reword the question too, by adopting an amendment to it that has come since.
+    @sitting.id(at) == question.id
+      and (report.question(@sitting, at) != question.words
+        or (outcome == :adopted and bloc.any(each => @sitting.parent(each) == at)))
+  })
 }
 
 fn others_changed(before: [Standing], after: [Standing], bloc: [Size]) -> List<Size> {

@@ -1,15 +1,7 @@
 # Notes
 
 ## Open questions
-1. What should the desk do with a bloc that the ticket allows, and the rules below don't? The ticket lets
-   a bloc have any pending amendments. But one of them may have an amendment waiting that the bloc
-   doesn't settle (rule 1), or may fall by the results before it in the bloc, as the second of two rivals
-   that are adopted does (rule 4), or of two copies that are rejected (rule 7). For now the rules win:
-   the whole line is refused, with a message that names that amendment.
-2. May one vote take an amendment together with the amendments to it? For now it may, as the ticket
-   says. They come first in the voting order, so none is waiting at the parent's turn, and the parent is
-   recorded as they amend it. If rule 1 means that the parent needs a later vote of its own, such a bloc
-   should be refused too.
+None.
 
 ## Rules that must always hold
 1. An amendment is never put to a vote while an amendment to it is waiting.

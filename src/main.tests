@@ -1288,3 +1288,71 @@ test "a sitting without corrections gets no warning after a slip or a withdrawal
       }
   })
 }
+
+fn already_engrossed(line_number: Int) -> CommandResult {
+  stopped(
+    "bill: line {line_number}: already engrossed: "
+      + "give the original bill, or delete this line to begin a new stage"
+  )
+}
+
+const a6 = `A6 p4 l1 w2 after "Minister" insert "or an inspector"`
+
+test "engross refuses its own output" with scenarios {
+  with_bill(a6, "wider_first", () => {
+    enter(["A6 adopted"])
+    write_file("bill", run_command(engross_command).stdout)
+    expect run_command(engross_command) == already_engrossed(1)
+  })
+}
+
+test "it says so before any wrong entry, wherever the heading is" with scenarios {
+  with_bill(`A1 p3 l12 w4 strike "thirty days" insert "sixty days"`, "wider_first", () => {
+    enter(["A1 adopted"])
+    write_file(
+      "bill",
+      "# Clean Water Bill, latest print\r\n\r\n# Decisions: 10. Pending: 3.\r\n"
+        + "p3 l12 give notice within sixty days of the\r\n",
+    )
+    expect run_command("{engross_command} --marked") == already_engrossed(3)
+  })
+}
+
+test "a heading with no decisions, or a line that's only like one, doesn't stop it" with scenarios {
+  comment = each(
+    "# Decisions: 2 are expected today.",
+    "# Decisions: 2. Pending: 0. So we hope.",
+    "# Decisions: 2. Pending: some.",
+    "# Decisions: -2. Pending: 0.",
+    "# Decisions: . Pending: 0.",
+  )
+  quoted = "p4 l2 # Decisions: 1. Pending: 0.\n"
+  with_bill(a6, "wider_first", () => {
+    enter(["A6 adopted"])
+    write_file("bill", "# Decisions: 0. Pending: 1.\n{comment}\np4 l1 The Minister may\n{quoted}")
+    expect run_command(engross_command) == CommandResult {
+      stdout: "# Decisions: 1. Pending: 0.\np4 l1 The Minister or an inspector may\n{quoted}",
+    }
+  })
+}
+
+test "an engrossed bill begins a new stage, once its heading is deleted" with scenarios {
+  text = "p4 l1 The Minister or an inspector may\np4 l2 extend the time\n"
+  printed = """
+    The minutes have 0 decisions.
+    Next question: R1: page 4, line 1, word 5, strike "inspector" and insert "officer"
+    R1 decided: adopted in decision 1
+    No question remains.
+    """
+
+  with_bill(`R1 p4 l1 w5 strike "inspector" insert "officer"`, "wider_first", () => {
+    write_file("bill", "# Decisions: 1. Pending: 0.\n{text}")
+    expect run_command(check_command) == fits
+    expect run_command(vote_with_bill, input: "R1 adopted\n")
+      == CommandResult { stdout: "{printed}\n" }
+    write_file("bill", text)
+    expect run_command(engross_command) == CommandResult {
+      stdout: "# Decisions: 1. Pending: 0.\n{text.replace("inspector", "officer")}",
+    }
+  })
+}

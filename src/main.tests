@@ -1356,3 +1356,44 @@ test "an engrossed bill begins a new stage, once its heading is deleted" with sc
     }
   })
 }
+
+// How an editor or a mail program may leave a file.
+type Handling = crlf | byte_order_mark | respaced | titled | heading_last | last_lf_lost
+
+fn handled(text: Str, handling: Handling) -> Text {
+  match handling {
+    :crlf => text.lines().map(line => "{line}\r\n").join("")
+    :last_lf_lost => handled(text, :heading_last) + "\r"  // Only a comment may end in a lone CR.
+    :byte_order_mark => "\u{feff}{text}"
+    :respaced => text.lines().map(line => " {line.replace(" ", " \t")}\t\n").join("")
+    :titled => "# Decisions: 0. Pending: 9.\n\n" + text.lines().map(line => "{line}\n").join("")
+    :heading_last => {
+      written = text.lines()
+      (
+        written.filter(line => not line.contains("#")) + written.filter(line => line.contains("#"))
+      ).join("\n")
+    }
+  }
+}
+
+test "whatever was decided, and however the print is handled, engross never amends it again"
+    with scenarios {
+  count = each(0, 1, 10)
+  style = each("", " --marked")
+  handlings = [each(Handling.all), each(Handling.all)]
+  entries = List.filled_by(11, at => `N p4 l1 w2 after "Minister" insert "N"`.replace("N", "N{at}"))
+  with_bill(entries.join("\n"), "as_listed", () => {
+    write_file("minutes", "")
+    enter(List.filled_by(count, at => "N{at} adopted"))
+    printed = run_command(engross_command + style)
+    var bill = printed.stdout
+    for handling in handlings {
+      bill = handled(bill.trim_prefix("\u{feff}").trim_end(), handling)
+    }
+
+    write_file("bill", bill)
+    heading = bill.lines().find_where(line => line.contains("{count}.")) else panic("no heading")
+    expect run_command(engross_command + style)
+      == if count == 0 { printed } else { already_engrossed(heading + 1) }
+  })
+}

@@ -23,6 +23,7 @@ None.
 14. A bloc is recorded whole or not at all, and its decisions are read like any others.
 15. An open desk records no vote on an amendment that it has seen corrected until it has shown the new
     words.
+16. `engross` never amends a bill whose heading says that it's already amended.
 
 ## Other rules
 - The chamber's rules are README.md's five settings, none of which has a default, and the shorthand is
@@ -99,6 +100,9 @@ None.
   whether or not they were adopted. `check` says which of them is wrong.
 - For `; try`, places that overlap count separately, so `a a` stands at two places in `a a a`. Words
   stand in a row across empty lines, and across lines and pages that the bill skips.
-- The minutes don't record the bill. `engross` takes any bill that the adopted amendments fit.
+- The minutes don't record the bill. `engross` takes any bill that the adopted amendments fit, unless
+  it's already engrossed.
+- An `engross` heading is a whole line, however it's spaced. The refusal names the first that counts a
+  decision, and comes after what `status` refuses, but before any other mistake in the bill.
 - `engross` leaves out the bill's comments and blank lines. `--marked` prints the bill's own brackets
   and braces as they are.

@@ -142,6 +142,9 @@ and then every line of the bill, even if it's been emptied. So its output is its
   even if that word ends a struck passage. Insertions at one place are in order of adoption.
 - It refuses what `status` refuses, and a bill against which an adopted amendment is wrong, even a
   replaced one. Other wrong entries don't stop it.
+- It refuses a bill that has one of its own headings, on any line, if that counts a decision or more. Give
+  it the original bill, or delete that line to begin a new stage. **Only the heading gives it away:**
+  without one, an insertion is made a second time. `check` and `vote` take such a bill.
 - `--marked` keeps struck words in brackets, on each line that has any, and puts inserted words in
   braces, after the first bracket: `within [A1: thirty days] {A1: ninety days} of the`.
 
@@ -191,6 +194,8 @@ Of the bill:
 - `engross` succeeds only if no adopted amendment is wrong. Without `--marked`, each line of the bill
   is printed word for word as the rules above say. Each adopted amendment that wasn't replaced is
   applied exactly once, none of them strikes another's words, and every other word stays where it was.
+- `engross` prints nothing from a bill in which any line reads as a heading that counts a decision.
+  Telling such a line from others is only tested.
 - `check` and `engross` change no file.
 
 **Where the proofs stop.**

@@ -4,7 +4,7 @@ part amended_text, engrossing_lemmas
 import ./bill { Bill }
 import ./entry { Entry, Number, Place }
 import ./fit
-import ./lines { spaced }
+import ./lines { BadLine, spaced }
 import ./sitting { Decision, Sitting, encloses }
 import ./span { ends_at, strikes }
 
@@ -94,6 +94,28 @@ pub fn engross(sitting: Sitting, bill: Bill, is_marked: Bool) -> List<Text> {
   pending = sitting.standings.count(standing => standing == :pending)
   heading = "# Decisions: {sitting.decisions.size}. Pending: {pending}."
   [heading] + bill.lines.map(((page, line)) => line_of(sitting, bill, cells, page, line, is_marked))
+}
+
+// An insertion still fits the bill once it's been made, so only the heading gives such a bill away.
+pub fn check_not_engrossed(text: Str) {
+  claim succeeds == every line in text.lines() { not counts_decisions(line) }
+
+  index = text.lines().find_where(line => counts_decisions(line)) else return
+  fail BadLine {
+    line_number: index + 1,
+    message: "already engrossed: give the original bill, or delete this line to begin a new stage",
+  }
+}
+
+// Whether this is a heading that `engross` prints once anything has been decided.
+pub fn counts_decisions(line: Str) -> Bool {
+  ["#", "Decisions:", decisions, "Pending:", pending] = line.words().list() else return false
+  is_count(decisions) and is_count(pending) and decisions.bytes.any(byte => byte is '1'..='9')
+}
+
+fn is_count(word: Str) -> Bool {
+  digits = word.strip_suffix(".") else return false
+  not digits.is_empty() and digits.bytes.all(byte => byte.is_digit())
 }
 
 fn line_of(

@@ -192,8 +192,16 @@ fn engross(
     }
   }
 
+  // Nothing at all is printed from a bill whose heading says that it's already amended.
+  claim before io.write_stdout(_) {
+    last Paper.as_bill(read) returned _
+      and every line in read.text.lines() { not engrossing.counts_decisions(line) }
+  }
+
   sitting = Business.read(sheet, rules).read_minutes(file, io.read_text(file.path())).sitting
-  bill = Paper.read(bill_file).as_bill()
+  paper = Paper.read(bill_file)
+  in_file(bill_file, () => engrossing.check_not_engrossed(paper.text))
+  bill = paper.as_bill()
   check_against_bill(sheet, engrossing.adopted_entries(sitting), bill)
   print_lines(engrossing.engross(sitting, bill, style.marked))
   0

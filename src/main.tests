@@ -192,12 +192,12 @@ test "an open desk sees a result taken back, and stops if the file is damaged" w
     expect becomes_true(1s, () => desk.stdout().contains("Next question: A1 as amended"))
 
     write_file("minutes", (read_file("minutes") else "").lines()[0])
-    desk.type_text("A2 rejected\n")
-    expect becomes_true(1s, () => desk.stdout().contains("A2 decided: rejected in decision 1"))
+    expect answer(desk, "A2 rejected").stderr
+      == not_recorded(["the minutes no longer have A2 adopted"])
+    expect answer(desk, "A2 rejected").stdout.starts_with("A2 decided: rejected in decision 1")
 
     write_file("minutes", [0xff])
-    desk.type_text("A1 adopted\n")
-    expect becomes_true(1s, () => desk.stderr().starts_with("amendments: minutes: "))
+    expect answer(desk, "A1 adopted").stderr.starts_with("amendments: minutes: ")
     expect read_file_bytes("minutes") == [0xff] and not desk.stdout().contains("A1 decided")
   })
 }
@@ -476,10 +476,23 @@ test "a vote isn't recorded against other words than the desk put" with scenario
     happen(:entered_elsewhere(:rejected), 0)
     before = read_file("minutes")
     refusal = answer(desk, "A1 adopted")
-    expect refusal.stderr == "amendments: not recorded: A1 has changed since it was put\n"
+    expect refusal.stderr == not_recorded(["the minutes no longer have A2 adopted"])
     expect refusal.stdout.ends_with("insert \"sixty days\"\n") and read_file("minutes") == before
 
     expect answer(desk, "A1 rejected").stdout.starts_with("A1 decided: rejected in decision 2\n")
+  })
+}
+
+test "nor is it if another desk has adopted a late amendment to the question" with scenarios {
+  at_desk(() => {
+    desk = open_desk()
+    _ = answer(desk, "A2 adopted")
+    write_file("sheet", "{sheet}\n{late_amendment}")
+    happen(:entered_elsewhere(:adopted), 0)
+    refusal = answer(desk, "A1 adopted")
+    expect refusal.stderr == not_recorded(["A1 has changed since it was put"])
+    expect refusal.stdout.ends_with("insert \"ninety weeks\"\n")
+    expect answer(desk, "A1 adopted").stdout.starts_with("A1 decided: adopted in decision 3\n")
   })
 }
 
@@ -1395,5 +1408,74 @@ test "whatever was decided, and however the print is handled, engross never amen
     heading = bill.lines().find_where(line => line.contains("{count}.")) else panic("no heading")
     expect run_command(engross_command + style)
       == if count == 0 { printed } else { already_engrossed(heading + 1) }
+  })
+}
+
+test "a desk names the results that have vanished, whatever is typed, and then carries on"
+    with scenarios {
+  with_example(() => {
+    desk = open_desk()
+    _ = answer(desk, "A2 A1 adopted")
+    write_file("minutes", "")
+    expect answer(desk, each("A5 withdrawn", "A2 adopted", "A9 adopted", "adoptd"))
+      == CommandResult {
+        stdout: "{put_a2}\n",
+        stderr: not_recorded(["the minutes no longer have A2 adopted, A1 adopted"]),
+      }
+
+    expect read_file("minutes") == ""
+    expect answer(desk, "A5 withdrawn").stdout.starts_with("A5 withdrawn: in decision 1\n")
+  })
+}
+
+test "a decision has vanished if its line is changed, but not if it's only moved or respaced"
+    with scenarios {
+  with_example(() => {
+    enter(["A7 withdrawn", "A4 withdrawn"])
+    desk = open_desk()
+    [heading, a7, a4] = (read_file("minutes") else "").lines() else panic("two were decided")
+    write_file("minutes", "\u{feff}{heading}\r\n# Lunch\r\n  {a4}\r\n{a7.replace(" ", "\t")}")
+    expect answer(desk, "A3 withdrawn").stderr == ""
+
+    // The desk sees another's decision even when it refuses a result.
+    enter(["A2 adopted"])
+    _ = answer(desk, "adoptd")
+    replace_in("minutes", "A4", "# A4")
+    for name in ["sheet", "minutes"] { replace_in(name, "\"ninety\"", "\"nine\"") }
+
+    expect answer(desk, "A1 adopted").stderr
+      == not_recorded(["the minutes no longer have A4 withdrawn, A2 adopted"])
+  })
+}
+
+test "that refusal comes before the warning of a correction, and doesn't use it up" with scenarios {
+  with_example(() => {
+    desk = open_desk()
+    _ = answer(desk, "A7 withdrawn")
+    happen(:taken_back, 0)
+    replace_in("sheet", "\"ninety\"", "\"nine\"")
+    for reason in ["the minutes no longer have A7 withdrawn", "A2 has changed since it was put"] {
+      expect answer(desk, "A2 adopted").stderr == not_recorded([reason])
+    }
+
+    expect answer(desk, "A2 adopted").stdout.starts_with("A2 decided: adopted in decision 1\n")
+  })
+}
+
+test "minutes that have a mistake, or go missing once they're emptied, still stop the desk"
+    with scenarios {
+  with_example(() => {
+    desk = open_desk()
+    _ = answer(desk, "A2 A1 adopted")
+    if each(true, false) {
+      replace_in("minutes", "A2 adopted", "# A2 adopted")
+      expect answer(desk, "A5 withdrawn") == run_command(status_command)
+      expect desk.wait_for_exit(1s) == 2
+    } else {
+      write_file("minutes", "")
+      _ = answer(desk, "A5 withdrawn")
+      remove_file("minutes")
+      expect answer(desk, "A5 withdrawn") == stopped("minutes: no such file or folder")
+    }
   })
 }

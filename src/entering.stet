@@ -105,6 +105,11 @@ spec fn is_news(changed: [Int], before: Sitting, after: Sitting) -> Bool {
     }
 }
 
+// Each line but the heading is a decision. An id has no colon, so none of those begins as it does.
+pub spec fn keeps_decisions(seen: [u8], text: [u8]) -> Bool {
+  every line in kept_lines(seen) { line.starts_with("rules:") or kept_lines(text).has(line) }
+}
+
 // `after` is the sitting in the saved text with one more result, and `changed` is the news of it.
 pub spec fn was_entered(saved: [u8], typed: [u8], changed: [Size], after: Sitting) -> Bool {
   before = sitting_from(after.agenda, after.rules, kept_lines(saved)) else return false

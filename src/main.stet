@@ -10,7 +10,7 @@ import ./engrossing
 import ./entry { Entry }
 import ./fit
 import ./lines { BadLine, Problem }
-import ./minutes { Minutes, Question, was_entered }
+import ./minutes { Minutes, Question, keeps_decisions, was_entered }
 import ./report
 import ./rules { Rules, read_rules }
 import ./shorthand
@@ -244,6 +244,12 @@ fn Desk.announce_result(edit self, typed: Str) {
     last Desk.add_result(_, saved, _, _) returned _
       and saved is some(kept)
       and @minutes.text.starts_with(kept)
+  }
+
+  // No result is taken unless the minutes still have every decision that the desk had seen.
+  claim if succeeds {
+    last Desk.add_result(_, saved, _, _) returned _
+      and keeps_decisions((old @minutes).text, saved else [])
   }
 
   // It prints the line of each amendment that the result settled, and then the next question.

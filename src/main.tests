@@ -275,6 +275,8 @@ type Meanwhile =
   | rule_changed
   | entered_elsewhere(Outcome)
   | taken_back
+  | first_taken_back
+  | emptied
 
 fn replace_in(name: Str, was: Str, now: Str) {
   write_file(name, (read_file(name) else panic("no {name}")).replace(was, now))
@@ -285,6 +287,12 @@ fn last_question(printed: Str) -> (Text, Text)? {
   line = try printed.lines().last()
   (subject, words) = (try line.strip_prefix("Next question: ")).cut_text(": ")
   ("{subject.cut(' ').0}", "{try words}")
+}
+
+fn decision_lines() -> List<Text> {
+  (read_file("minutes") else "").lines()
+    .filter(line => not line.is_empty() and not line.starts_with("rules"))
+    .map(line => "{line}")
 }
 
 fn happen(event: Meanwhile, number: Int) {
@@ -311,6 +319,10 @@ fn happen(event: Meanwhile, number: Int) {
     :taken_back => if read_file("minutes") is some(text) {
       write_file("minutes", text.trim_end().cut_last('\n').0)
     }
+    :first_taken_back => if decision_lines().first() is some(line) {
+      replace_in("minutes", line, "")
+    }
+    :emptied => if read_file("minutes") is not none { write_file("minutes", "") }
   }
 }
 
@@ -344,7 +356,7 @@ fn pending_questions() -> List<(Text, Text)> {
 // A model of the warnings that an open desk owes. It knows only the files' text and the output.
 data Witness { entries: Map<Text, Text> = Map(), corrected: Set<Text> = Set(), typed: Text = "" }
 
-fn Witness.read_files(edit self) {
+fn Witness.read_sheet(edit self) {
   for line in (read_file("sheet") else "").lines() {
     id = line.cut(' ').0
     if @entries.put(id, line) is some(was) and was != line { @corrected.add(id) }
@@ -378,13 +390,15 @@ type Turn = ([Meanwhile; 2], Typing)
 
 fn run_turns(turns: [Turn]) {
   var witness = Witness {}
-  witness.read_files()
+  witness.read_sheet()
   desk = open_desk()
   for turn, (events, typing) in turns {
     (put, put_words) = last_question(desk.stdout()) else break
+    seen = decision_lines()
     for at, event in events { happen(event, 2 * turn + at) }
 
-    witness.read_files()
+    witness.read_sheet()
+    vanished = seen.filter(line => not decision_lines().has(line)).map(line => line.cut(':').0)
     pending = pending_questions()
     witness.choose_line(typing, put, pending.map(((id, _)) => id))
     (typed, before) = (copy witness.typed, read_file("minutes"))
@@ -399,7 +413,10 @@ fn run_turns(turns: [Turn]) {
       is_a_vote and typed.words().has(id) and (is_reworded or witness.corrected.has(id))
     })
 
-    if changed.is_empty() {
+    if not vanished.is_empty() and expected.exit_code == 0 {
+      expect read_file("minutes") == before and last_question(said.stdout) == pending.first()
+      expect said.stderr == not_recorded(["the minutes no longer have {vanished.join(", ")}"])
+    } else if changed.is_empty() {
       expect said == expected and read_file("minutes") == after
       if is_a_vote and after != before {
         // The chamber doesn't answer a question that it never heard.
@@ -443,6 +460,8 @@ fn random_turn(edit rng: Rng) -> Turn {
     :reordered,
     :entered_elsewhere(outcome),
     :taken_back,
+    :first_taken_back,
+    :emptied,
   ]
 
   first = events[rng.below(events.size)]

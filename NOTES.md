@@ -24,6 +24,7 @@ None.
 15. An open desk records no vote on an amendment that it has seen corrected until it has shown the new
     words.
 16. `engross` never amends a bill whose heading says that it's already amended.
+17. Once a decision has vanished, a desk that saw it records nothing before saying so.
 
 ## Other rules
 - The chamber's rules are README.md's five settings, none of which has a default, and the shorthand is
@@ -90,7 +91,10 @@ None.
   stays fallen, as competing or as a rival insertion. A proposal that it amends, and that had fallen
   as identical too, goes the same way. Nothing else is ever revived.
 - `vote` creates the minutes with the first result. `status` refuses minutes that don't exist, and an
-  open desk stops if minutes that it has seen are moved or removed.
+  open desk stops if minutes that it has seen are moved or removed, even after they were emptied.
+- A decision has vanished if its line is deleted, made a comment or given other words, but not if it's
+  only moved or respaced. A desk sees the lines that it saves, and all that are there when it opens or
+  is given a result, even one that it refuses.
 - A line of the bill may have no control characters, like an entry. A bill may have no lines at all.
 - `check`, and `vote` with a bill, report a sheet's other mistakes before its wrong entries. A quote with
   more words than its one-line passage is such a mistake, and has exit code 2.

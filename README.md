@@ -66,6 +66,12 @@ Typed again, the vote is taken. There's no warning if the desk, on recording a v
 amendment as corrected. A withdrawal needs no warning, and neither it nor another refusal uses one up.
 **A desk can't notice a correction made before it read the entry,** as when it's opened afterward.
 
+If the minutes no longer have a decision's line that the desk has seen, the next result is refused once,
+whatever it is, and ahead of any other refusal. The desk puts the question as the minutes now stand, and
+carries on, since results may have been taken back on purpose:
+
+    not recorded: the minutes no longer have A2 adopted, A1 adopted
+
 ## The sheet
 Each line is an entry. In every file, blank lines and lines that begin with # are skipped.
 
@@ -185,7 +191,8 @@ Of the desk:
   tested.
 - `vote` announces a result only once it's saved. It then prints a line for each of its amendments, and
   one for each that it dropped, both in voting order, and the next question.
-- A desk that has seen the minutes announces no result if their file is missing.
+- A desk that has seen the minutes announces no result if their file is missing, or has lost a decision
+  since the desk last read or saved it. That it then names each one is only tested.
 
 Of the bill:
 - A sheet passes `check` only if no entry is wrong and `order` accepts it. The list of wrong entries has
@@ -201,8 +208,9 @@ Of the bill:
 **Where the proofs stop.**
 - They don't rule out a crash. They trust the standard library to save a file whole, and to make desks
   take turns.
-- They go by the files as they were read. Minutes or a bill that have lost whole lines may still be
-  accepted. Without the bill, a wrong place or a missing `thru` can hide an overlap.
+- They go by the files as they were read. A bill that has lost whole lines may still be accepted, and so
+  may minutes, except by a desk that saw those lines. Without the bill, a wrong place or a missing `thru`
+  can hide an overlap.
 - Working out a proposal's wording as amended, and the words of a question, is only tested. It's proved
   just that each fits on one line, and that a wording is the sheet's own until an amendment to it is
   adopted, and fixed once it's voted on.

@@ -10,7 +10,7 @@ import ./engrossing
 import ./entry { Entry }
 import ./fit
 import ./lines { BadLine, Problem }
-import ./minutes { Minutes, Question, keeps_decisions, was_entered }
+import ./minutes { Minutes, Question, keeps_decisions, vanished, was_entered }
 import ./report
 import ./rules { Rules, read_rules }
 import ./shorthand
@@ -208,7 +208,13 @@ fn engross(
 }
 
 // What `vote` keeps from one result to the next.
-type Desk { file: cli.File, business: Business, minutes: Minutes, corrections: Corrections }
+type Desk {
+  file: cli.File,
+  business: Business,
+  minutes: Minutes,
+  corrections: Corrections,
+  is_begun: Bool = false,  // the minutes have had text, even if they've since been emptied
+}
   // Whatever sheet the desk works from, it has looked for corrections in it.
   claim @corrections.has_read(@minutes.sitting.agenda)
 
@@ -240,38 +246,43 @@ fn Desk.announce_result(edit self, typed: Str) {
   claim before io.write_stdout(_) { io.update returned _ }
 
   // Minutes that the desk has seen are only ever added to, and never begun again.
-  claim if succeeds and not (old @minutes).text.is_empty() {
-    last Desk.add_result(_, saved, _, _) returned _
+  claim @is_begun == (old @is_begun or not (old @minutes).text.is_empty())
+  claim if succeeds and @is_begun {
+    last Desk.add_result(_, saved, _, _, _) returned _
       and saved is some(kept)
       and @minutes.text.starts_with(kept)
   }
 
   // No result is taken unless the minutes still have every decision that the desk had seen.
   claim if succeeds {
-    last Desk.add_result(_, saved, _, _) returned _
+    last Desk.add_result(_, saved, _, _, _) returned _
       and keeps_decisions((old @minutes).text, saved else [])
   }
 
   // It prints the line of each amendment that the result settled, and then the next question.
   claim if succeeds {
-    last Desk.add_result(_, saved, said, _) returned changed
+    last Desk.add_result(_, saved, said, _, _) returned changed
       and said == typed
       and was_entered(saved else [], typed, changed, @minutes.sitting)
       and io.printed() == printout(report.news(@minutes.sitting, changed))
   }
 
-  (path, put, is_begun) = (@file.path(), @minutes.next_question(), not @minutes.text.is_empty())
+  if not @minutes.text.is_empty() { @is_begun = true }
+
+  // These are taken first, since the update starts again if the file changes meanwhile, and by then
+  // `@minutes` has a result that was never saved.
+  (put, seen) = (@minutes.next_question(), copy @minutes.text)
   var changed = List<Size>()
-  io.update(path, saved => {
+  io.update(@file.path(), saved => {
     claim if succeeds {
       result == @minutes.text.bytes and result.starts_with(saved else [])
     }
 
-    if is_begun and saved is none { fail io.error(path, :missing) }
+    if @is_begun and saved is none { fail io.error(@file.path(), :missing) }
 
     // This comes after the minutes are read, so it has any amendment that another desk put in them.
     @business.catch_up()
-    changed = @add_result(saved, typed, put)
+    changed = @add_result(saved, typed, put, seen)
     copy @minutes.text.bytes
   })
 
@@ -282,9 +293,12 @@ fn Desk.announce_result(edit self, typed: Str) {
 }
 
 // Desks that share the file take turns, and each first catches up with what the others have saved.
-fn Desk.add_result(edit self, saved: [u8]?, typed: Str, put: Question?) -> List<Size> {
+fn Desk.add_result(edit self, saved: [u8]?, typed: Str, put: Question?, seen: Str) -> List<Size> {
   // Whoever saved it, nothing in the file is lost or changed.
   claim if succeeds { @minutes.text.starts_with(saved else []) }
+
+  // Nor has it lost a decision since the desk last saw it.
+  claim if succeeds { keeps_decisions(seen, saved else []) }
 
   // The result is judged by the latest sheet and rules, whatever the minutes were last read with.
   claim if succeeds { @minutes.sitting.agenda == (old @business).agenda }
@@ -322,6 +336,11 @@ fn Desk.add_result(edit self, saved: [u8]?, typed: Str, put: Question?) -> List<
   if not is_current {
     @minutes = @business.read_minutes(@file, text)
     @corrections.read(@business.agenda)
+  }
+
+  lost = vanished(seen, text)
+  if not lost.is_empty() {
+    fail Refused { reasons: ["the minutes no longer have {lost.join(", ")}"] }
   }
 
   {

@@ -2,7 +2,8 @@
 import random { Rng }
 import server/scenarios {
   CommandResult, HostProcess, becomes_true, check_all_or_nothing, check_concurrent, holds,
-  read_file, read_file_bytes, remove_file, run_command, start_command, write_file,
+  read_file, read_file_bytes, remove_file, run_command, set_disk_fault, start_command, wait,
+  write_file,
 }
 import ./sitting { Outcome }
 
@@ -1496,5 +1497,19 @@ test "minutes that have a mistake, or go missing once they're emptied, still sto
       remove_file("minutes")
       expect answer(desk, "A5 withdrawn") == stopped("minutes: no such file or folder")
     }
+  })
+}
+
+test "a result that's still being saved hasn't vanished if the file is edited meanwhile"
+    with scenarios {
+  with_example(() => {
+    desk = open_desk()
+    _ = answer(desk, "A7 withdrawn")
+    set_disk_fault(:slow(100ms))
+    desk.type_text("A2 adopted\n")
+    wait(50ms * each(0..20))
+    write_file("minutes", "# Tuesday\n{read_file("minutes") else ""}")
+    expect becomes_true(10s, () => desk.stdout().contains("A2 decided: adopted in decision 2"))
+    expect desk.stderr() == ""
   })
 }

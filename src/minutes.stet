@@ -206,6 +206,17 @@ pub fn Minutes.changed_in(self, typed: Str, put: Question?, corrected: Set<Text>
   })
 }
 
+// The results, such as "A1 adopted", whose lines are in `seen` but not in `text`.
+pub fn vanished(seen: Str, text: Str) -> List<Text> {
+  claim result.is_empty() == keeps_decisions(seen, text)
+
+  if text == seen { return [] }
+  kept = Set.of(lines.numbered(text).map(line => line.text))
+  lines.numbered(seen)
+    .filter(line => not line.text.starts_with("rules:") and not kept.has(line.text))
+    .map(line => "{line.text.cut(':').0}")
+}
+
 fn others_changed(before: [Standing], after: [Standing], bloc: [Size]) -> List<Size> {
   require before.size == after.size
   claim is_rising(result) and every at in result { at < after.size }

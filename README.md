@@ -236,7 +236,8 @@ random bills and entries.
 With 20,000 amendments, `order` and `status` take a second or two, and so do a thousand results. The
 time for `order` and `status` grows with the square of the sheet's size. If they all amend one parent
 and are adopted, `status` takes about three seconds for 9,000. One bloc of all 20,000 takes about three
-seconds too.
+seconds too. If they all repeat a paragraph of 300 words, or differ in just one of its words, `order`,
+`status` and that bloc each take less than a second more.
 
 With those 20,000 and a bill of 400,000 words, `check` takes a tenth of a second, and `engross` about as
 long as `status`. A quote with `thru` that has dots, or is wrong, takes time for each of its words times

@@ -159,11 +159,11 @@ fn Minutes.add(edit self, at: Size, outcome: Outcome) {
   claim if (old @sitting).standings[at] == :pending and outcome == :withdrawn { succeeds }
 
   spec (was, kept) = (@sitting, kept_lines(@text))
-  line = minute(@sitting, at, outcome)
+  (line, has_decisions) = (minute(@sitting, at, outcome), not @sitting.decisions.is_empty())
   record(edit @sitting, at, outcome)
   prove after_line(was, line) == @sitting
   proof every_line_is_tidy(was.agenda, was.rules, kept)
-  added = preamble(@text, @sitting.rules)
+  added = preamble(@text, @sitting.rules, has_decisions)
   spec headed = @text + added
   proof lines.a_line_is_added(headed, line)
   @text += "{added}{line}\n"
@@ -233,7 +233,8 @@ fn others_changed(before: [Standing], after: [Standing], bloc: [Size]) -> List<S
 }
 
 // What has to be added before the next result. The file may be new, or edited by hand.
-fn preamble(text: Str, rules: Rules) -> Text {
+fn preamble(text: Str, rules: Rules, has_decisions: Bool) -> Text {
+  proved require not has_decisions or kept_lines(text).size > 0
   proved require every line in kept_lines(text) { is_tidy(line) }
   claim (text + result).size > 0 and lines.is_ended(text + result)
   claim if kept_lines(text).size > 0 {
@@ -243,7 +244,9 @@ fn preamble(text: Str, rules: Rules) -> Text {
   }
 
   line_end = if text.is_empty() or text.ends_with("\n") { "" } else { "\n" }
-  has_heading = text.lines().any(line => not lines.is_skipped(lines.tidy(line)))
+
+  // Splitting long minutes into lines would be too slow to do for every decision.
+  has_heading = has_decisions or text.lines().any(line => not lines.is_skipped(lines.tidy(line)))
   proof lines.lines_are_kept(text, text.lines())
   prove has_heading == (kept_lines(text).size > 0)
   prove kept_lines(text + line_end) == kept_lines(text) by {

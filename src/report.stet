@@ -9,21 +9,29 @@ import ./sitting { Decision, Reason, Sitting, encloses }
 
 // Lists the amendments in voting order, each with those that it overlaps as the sheet has them.
 pub fn voting_order(agenda: Agenda) -> List<Text> {
+  // Wordings get numbers, since long ones would be slow to compare for every pair.
+  var numbers = Map<Text, Size>(), wordings = List<Size>()
+  for at, each in agenda.amendments {
+    wordings.push(numbers.get_or_insert(each.entry.inserted, at))
+  }
+
   var printed = List<Text>()
   for at, own in agenda.amendments {
     printed.push("{at + 1}. {own.entry.id}: {motion(own.entry, own.entry.inserted)}")
-    for kind, ids in related(agenda, at) { printed.push("   {kind.phrase} {ids.join(", ")}") }
+    for kind, ids in related(agenda, wordings, at) {
+      printed.push("   {kind.phrase} {ids.join(", ")}")
+    }
   }
 
   printed
 }
 
-fn related(agenda: Agenda, at: Size) -> Map<Relation, List<Text>> {
+fn related(agenda: Agenda, wordings: [Size], at: Size) -> Map<Relation, List<Text>> {
   own = agenda.amendments[at]
   var ids = Map<Relation, List<Text>>()
   for other_at, other in agenda.amendments {
     if other_at == at or other.parent != own.parent { continue }
-    is_same_wording = own.entry.inserted == other.entry.inserted
+    is_same_wording = wordings[at] == wordings[other_at]
     kind = Relation.between(own.span, other.span, is_same_wording) else continue
     ids.get_or_insert(kind, []).push(other.entry.id)
   }

@@ -1,6 +1,7 @@
 // Where each amendment stands, as results are recorded.
 part guarantees, sitting_lemmas
 
+import xxh
 import ./agenda { Agenda }
 import ./lines { is_tidy }
 import ./relation { Relation }
@@ -30,10 +31,15 @@ pub type Sitting {
   pub readonly rules: Rules,
   pub readonly decisions: List<Decision>,
   pub readonly standings: List<Standing>,  // one for each amendment in the agenda
-  pub readonly wordings: List<Text>,       // what each inserts, with the amendments adopted to it
+  pub readonly wordings: List<Text>,  // what each inserts, with the amendments adopted to it
+  hashes: List<u64>,  // of the wordings, to tell long ones apart without reading them
 }
   // Each amendment has exactly one standing.
   claim @standings.size == @agenda.amendments.size and @wordings.size == @standings.size
+
+  // No hash is out of date.
+  claim @hashes.size == @wordings.size
+  claim every at, words in @wordings { @hashes[at] == xxh.xxh64(words) }
 
   // However it's amended, a wording fits on one line of the minutes.
   claim every words in @wordings { is_tidy(words) }
@@ -62,7 +68,8 @@ pub fn Sitting.new(take agenda: Agenda, rules: Rules) -> Sitting {
 
   standings = List.filled(agenda.amendments.size, Standing.pending)
   wordings = agenda.amendments.map(each => each.entry.inserted)
-  Sitting { agenda, rules, decisions: [], standings, wordings }
+  hashes = wordings.map(words => xxh.xxh64(words))
+  Sitting { agenda, rules, decisions: [], standings, wordings, hashes }
 }
 
 pub fn Sitting.next_question(self) -> Size? {
@@ -149,6 +156,7 @@ fn Sitting.close(edit self, at: Size, outcome: Outcome) {
   if outcome == :withdrawn { drop_orphans(edit @standings, @agenda, at, decision) }
   if outcome == :adopted and @parent(at) is some(parent) {
     @wordings[parent] = as_amended(@agenda, @decisions, @wordings, parent)
+    @hashes[parent] = xxh.xxh64(@wordings[parent])
   }
 }
 
@@ -251,6 +259,7 @@ fn Sitting.overtaken_by(self, at: Size, decision: Decision) -> Relation? {
 
   // A proposal that can still be amended isn't yet identical to anything.
   is_same_wording = own.span == other.span
+    and @hashes[at] == @hashes[decision.amendment]
     and @wordings[at] == @wordings[decision.amendment]
     and @pending_child(at) is none
   relation = try Relation.between(own.span, other.span, is_same_wording)

@@ -186,9 +186,9 @@ Of the desk:
 - A vote on the question that a desk remembers putting is recorded in those very words, or not at all.
   That it always remembers the one on its screen is only tested.
 - A desk owes a warning for each entry that differs from when it last read it, and records no vote on
-  that amendment while it does. A refusal that uses up a warning has the new words, unless they're the
-  next question. That it's printed, and that only such a refusal or a recorded vote uses one up, is only
-  tested.
+  that amendment while it does. A refusal for another reason never uses the warning up, and the warning
+  has the new words, unless they're the next question. That they're printed, and that a withdrawal
+  doesn't use it up, is only tested.
 - `vote` announces a result only once it's saved. It then prints a line for each of its amendments, and
   one for each that it dropped, both in voting order, and the next question.
 - A desk that has seen the minutes announces no result if their file is missing, or has lost a decision
@@ -229,7 +229,7 @@ Of the bill:
 
 Random sittings, across lines and pages, are compared with an independent model: their order, overlaps,
 falls, wordings, blocs, late amendments and engrossed bills, plain and marked. So are `check`'s lines, on
-random bills and entries.
+random bills and entries, and an open desk's warnings, as its files change at random.
 
 **Checked on every run:** that the minutes fit the sheet and the rules.
 

@@ -67,7 +67,7 @@ pub fn Corrections.warn(edit self, sitting: Sitting, changed: [Size], put: Str?)
     id = sitting.id(at)
     is_corrected = @owed.swap_remove(id)
     if id != put {
-      refused.reasons.push(with_new_words(sitting, at))
+      refused.reasons.push("{id} has changed: {report.question(sitting, at)}")
       continue
     }
 
@@ -81,12 +81,8 @@ pub fn Corrections.warn(edit self, sitting: Sitting, changed: [Size], put: Str?)
   refused
 }
 
-fn with_new_words(sitting: Sitting, at: Size) -> Text {
-  "{sitting.id(at)} has changed: {report.question(sitting, at)}"
-}
-
 spec fn shows(refused: Refused, sitting: Sitting, at: Size) -> Bool {
   sitting.next_question() == at
-    or refused.reasons.has(with_new_words(sitting, at))
-    or refused.notes.has(report.status_line(sitting, at))
+    or (any reason in refused.reasons { reason.ends_with(report.question(sitting, at)) })
+    or any note in refused.notes { report.lists(note, sitting, at) }
 }

@@ -326,8 +326,8 @@ fn Desk.add_result(edit self, saved: [u8]?, typed: Str, put: Question?, seen: St
     }
   }
 
-  // A result that's taken uses up no warning here.
-  claim if succeeds { @corrections.follows(old @corrections) }
+  // Neither a result that's taken nor a refusal for another reason uses up a warning here.
+  claim if succeeds or Corrections.warn never called { @corrections.follows(old @corrections) }
 
   text = (saved else []).utf8() else fail io.error(@file.path(), :not_utf8)
   is_current = text == @minutes.text

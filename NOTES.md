@@ -65,7 +65,8 @@ None.
   read just once.
 - If the question on a desk's screen has been reworded by a change to the sheet or the minutes, the
   vote on it is refused once, and the desk puts it again. A vote on a question that the desk hasn't
-  shown is taken if that question is the next, since another desk may have put it.
+  shown is taken if that question is the next, and no warning of a correction is due, since another
+  desk may have put it.
 - That refusal covers a bloc that has the question on the screen, even if it's no longer the next, or if
   it's the bloc that would reword it, by adopting a late amendment to it.
 - A correction is any change to an entry's parent, place or words, but not to its spacing or its row on

@@ -367,7 +367,7 @@ fn complain(message: Str) {
   io.print_error("amendments: {system.unquoted_line(message)}")
 }
 
-fn main() -> u8 {
+pub fn main() -> u8 {
   options = cli.read<Options>("amendments") catch e { return cli.report(e) }
   run(options.command) catch e {
     match e {

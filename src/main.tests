@@ -5,33 +5,15 @@ import server/scenarios {
   read_file, read_file_bytes, remove_file, run_command, set_disk_fault, start_command, wait,
   write_file,
 }
+import ./scenes {
+  bill_file, check_command, engross_command, enter, fits, fitting_sheet, needs_thru, not_recorded,
+  replace_in, rules_file, sheet, slip, slipped_sheet, status_command, stopped, vote_command,
+  vote_with_bill, with_bill, with_sheet,
+}
 import ./sitting { Outcome }
 
-const sheet = """
-  A1 p3 l12 w4 strike "thirty days" insert "sixty days"
-  A2 to A1 p3 l12 w1 strike "sixty" insert "ninety"
-  A3 p3 l12 w4 strike "thirty days" insert "ninety days"
-  A4 p4 l1 w2 after "Minister" insert "alone"
-  """
-
-const rules_file = """
-  max_degree = 2
-  order = narrower_first
-  identical_to_rejected = falls
-  wider_than_adopted = stands
-  rival_insertion = stands
-  """
-
-fn at_desk(scene: fn()) {
-  scenarios.run(main, autostart: false, files: [("sheet", sheet), ("rules", rules_file)], scene)
-}
-
-fn stopped(message: Str) -> CommandResult {
-  CommandResult { exit_code: 2, stderr: "amendments: {message}\n" }
-}
-
 test "compare runs both readers" with scenarios {
-  at_desk(() => {
+  with_sheet(() => {
     expect run_command("compare sheet")
       == CommandResult { stdout: "Both readers agree on 4 entries.\n" }
     write_file("sheet", "\nA1 p3")
@@ -71,23 +53,19 @@ test "order lists the votes, and finds nested, identical and competing proposals
        inserts at the same place as A4, A6
     """
 
-  at_desk(() => {
-    write_file("sheet", "{sheet}\n{more}")
+  with_sheet("{sheet}\n{more}", () => {
     expect run_command("order sheet rules") == CommandResult { stdout: "{expected}\n" }
   })
 }
 
 test "a mistake names the file that it's in" with scenarios {
-  at_desk(() => {
+  with_sheet(() => {
     write_file("rules", rules_file.replace("2", "1"))
     expect run_command("order sheet rules")
       == stopped("sheet: A2 is of degree 2, and the rules allow 1")
     expect run_command("order rules sheet") == stopped("sheet: line 1: expected `name = value`")
   })
 }
-
-const vote_command = "vote sheet rules minutes"
-const status_command = "status sheet rules minutes"
 
 test "a sitting asks each question, explains each fall, and can be resumed" with scenarios {
   first = """
@@ -108,7 +86,7 @@ test "a sitting asks each question, explains each fall, and can be resumed" with
     No question remains.
     """
 
-  at_desk(() => {
+  with_sheet(() => {
     expect run_command(status_command) == stopped("minutes: no such file or folder")
     expect run_command(vote_command, input: "A2 adopted\n\n  A1\trejected\r\n")
       == CommandResult { stdout: "{first}\n" }
@@ -119,9 +97,9 @@ test "a sitting asks each question, explains each fall, and can be resumed" with
 }
 
 test "a refused result isn't saved, and the sitting goes on" with scenarios {
-  at_desk(() => {
+  with_sheet(() => {
     refused = run_command(vote_command, input: "A1 adopted\n")
-    expect refused.stderr == "amendments: not recorded: the question is on A2, not A1\n"
+    expect refused.stderr == not_recorded(["the question is on A2, not A1"])
     expect refused.exit_code == 1 and read_file("minutes") is none
 
     mixed = run_command(vote_command, input: concat([[0xff], " adopted\nA2 rejected\n"]))
@@ -150,9 +128,7 @@ test "a result announces all that it drops, at any depth and by any decision" wi
     No question remains.
     """
 
-  at_desk(() => {
-    write_file("sheet", "{sheet}\n{more}")
-    write_file("rules", rules_file.replace("narrower_first", "as_listed"))
+  with_sheet("{sheet}\n{more}", :as_listed, () => {
     expect run_command(vote_command, input: "A2 rejected").exit_code == 0
     run = run_command(vote_command, input: "A1 adopted\nA4 adopted\nA8 adopted")
     expect run.stdout.lines()[2..].join("\n") == expected
@@ -160,7 +136,7 @@ test "a result announces all that it drops, at any depth and by any decision" wi
 }
 
 test "a file that isn't minutes is never written over" with scenarios {
-  at_desk(() => {
+  with_sheet(() => {
     name = each("sheet", "rules")
     before = read_file(name)
     expect run_command("vote sheet rules {name}", input: "A2 adopted\n").exit_code == 2
@@ -169,7 +145,7 @@ test "a file that isn't minutes is never written over" with scenarios {
 }
 
 test "a desk answers as results are typed, and sees what another has recorded" with scenarios {
-  at_desk(() => {
+  with_sheet(() => {
     desk = start_command(vote_command)
     expect becomes_true(1s, () => desk.stdout().contains("Next question: A2"))
     expect run_command(vote_command, input: "A2 rejected\n").exit_code == 0
@@ -187,7 +163,7 @@ test "a desk answers as results are typed, and sees what another has recorded" w
 }
 
 test "an open desk sees a result taken back, and stops if the file is damaged" with scenarios {
-  at_desk(() => {
+  with_sheet(() => {
     expect run_command(vote_command, input: "A2 adopted\n").exit_code == 0
     desk = start_command(vote_command)
     expect becomes_true(1s, () => desk.stdout().contains("Next question: A1 as amended"))
@@ -205,7 +181,7 @@ test "an open desk sees a result taken back, and stops if the file is damaged" w
 
 test "two desks that enter results at once lose none, and decide nothing twice" with scenarios {
   second = each("A2 rejected", "A4 withdrawn", "A1 withdrawn")
-  at_desk(
+  with_sheet(
     () => check_concurrent(
       vote_command,
       vote_command,
@@ -216,7 +192,7 @@ test "two desks that enter results at once lose none, and decide nothing twice" 
 }
 
 test "whatever fails, a result is saved whole or not at all" with scenarios {
-  at_desk(() => {
+  with_sheet(() => {
     expect run_command(vote_command, input: "A2 adopted").exit_code == 0
     check_all_or_nothing(vote_command, input: "A1 adopted", reads: [status_command])
   })
@@ -240,13 +216,13 @@ fn answer(desk: HostProcess, typed: Str) -> CommandResult {
 const late_amendment = `A5 to A1 p3 l12 w2 strike "days" insert "weeks"`
 
 test "an open desk takes no vote on a parent whose late amendment is waiting" with scenarios {
-  at_desk(() => {
+  with_sheet(() => {
     desk = open_desk()
     _ = answer(desk, "A2 rejected")
     write_file("sheet", "{sheet}\n{late_amendment}")
     expect answer(desk, "A1 adopted") == CommandResult {
       stdout: "Next question: A5: in A1, word 2, strike \"days\" and insert \"weeks\"\n",
-      stderr: "amendments: not recorded: the question is on A5, not A1\n",
+      stderr: not_recorded(["the question is on A5, not A1"]),
     }
 
     expect run_command(status_command).stdout.contains("A1 pending")
@@ -254,7 +230,7 @@ test "an open desk takes no vote on a parent whose late amendment is waiting" wi
 }
 
 test "an open desk carries on after another has decided a late amendment" with scenarios {
-  at_desk(() => {
+  with_sheet(() => {
     desk = open_desk()
     write_file("sheet", "{sheet}\n{late_amendment}")
     expect run_command(vote_command, input: "A2 rejected\nA5 adopted").exit_code == 0
@@ -278,10 +254,6 @@ type Meanwhile =
   | taken_back
   | first_taken_back
   | emptied
-
-fn replace_in(name: Str, was: Str, now: Str) {
-  write_file(name, (read_file(name) else panic("no {name}")).replace(was, now))
-}
 
 // The id and the words of the last question in a desk's output.
 fn last_question(printed: Str) -> (Text, Text)? {
@@ -445,7 +417,7 @@ fn run_turns(turns: [Turn]) {
 test "whatever happens to the files, a desk answers as a new one would, unless it owes a warning" (
   turns: [Turn; 4],
 ) with scenarios {
-  at_desk(() => run_turns(turns))
+  with_sheet(() => run_turns(turns))
 }
 
 fn random_turn(edit rng: Rng) -> Turn {
@@ -483,11 +455,11 @@ test "so do a hundred desks with longer, fixed sittings" with scenarios {
   set_time_limit(120s)
   var rng = random.new(u64(each(0..100)))
   turns = List.filled_by(8, _ => random_turn(edit rng))
-  at_desk(() => run_turns(turns))
+  with_sheet(() => run_turns(turns))
 }
 
 test "a vote isn't recorded against other words than the desk put" with scenarios {
-  at_desk(() => {
+  with_sheet(() => {
     desk = open_desk()
     expect answer(desk, "A2 adopted").stdout.ends_with("insert \"ninety days\"\n")
 
@@ -504,7 +476,7 @@ test "a vote isn't recorded against other words than the desk put" with scenario
 }
 
 test "nor is it if another desk has adopted a late amendment to the question" with scenarios {
-  at_desk(() => {
+  with_sheet(() => {
     desk = open_desk()
     _ = answer(desk, "A2 adopted")
     write_file("sheet", "{sheet}\n{late_amendment}")
@@ -518,7 +490,7 @@ test "nor is it if another desk has adopted a late amendment to the question" wi
 
 test "an open desk stops if its minutes have gone, and doesn't start the sitting again"
     with scenarios {
-  at_desk(() => {
+  with_sheet(() => {
     desk = open_desk()
     _ = answer(desk, "A2 adopted")
     expect answer(desk, "A1 adopted").stdout.contains("A3 fallen")
@@ -544,7 +516,7 @@ test "whatever ends a comment, the line after it is read or refused, and never l
     with scenarios {
   comment = "# Tuesday" + line_breaks[each(0..line_breaks.size)]
   is_read = comment.ends_with("\n")
-  at_desk(() => {
+  with_sheet(() => {
     expect run_command(vote_command, input: "{comment}A2 adopted").exit_code
       == if is_read { 0 } else { 1 }
     expect run_command(vote_command, input: "A4 withdrawn").exit_code == 0
@@ -568,10 +540,6 @@ test "whatever ends a comment, the line after it is read or refused, and never l
 const shortened = `A1 p4 l1 w1 strike "The Minister ... by order."`
 const inside_it = `A2 p4 l3 w2 strike "may" insert "shall"`
 
-fn needs_thru(id: Str) -> CommandResult {
-  stopped("sheet: {id} has dots in the words that it strikes, so it needs `thru`")
-}
-
 test "the chamber isn't asked to amend a shortened passage that it has just struck" with scenarios {
   with_thru = """
     The minutes have 0 decisions.
@@ -581,9 +549,7 @@ test "the chamber isn't asked to amend a shortened passage that it has just stru
     No question remains.
     """
 
-  at_desk(() => {
-    write_file("rules", rules_file.replace("narrower_first", "wider_first"))
-    write_file("sheet", "{shortened}\n{inside_it}")
+  with_sheet("{shortened}\n{inside_it}", :wider_first, () => {
     expect run_command(vote_command, input: "A1 adopted\n") == needs_thru("A1")
     expect read_file("minutes") is none
     expect run_command("compare sheet")
@@ -604,8 +570,7 @@ test "each command refuses dots without `thru`, however they're written" with sc
       stopped("sheet: B7 has dots in its `after`: quote only the words just before the insertion"),
     ),
   )
-  at_desk(() => {
-    write_file("sheet", inside_it)
+  with_sheet(inside_it, () => {
     expect run_command(vote_command, input: "A2 rejected").exit_code == 0
     write_file("sheet", "{inside_it}\n{line}")
     for command in ["order sheet rules", vote_command, status_command] {
@@ -615,7 +580,7 @@ test "each command refuses dots without `thru`, however they're written" with sc
 }
 
 test "an open desk stops at dots without `thru`, and doesn't record the result" with scenarios {
-  at_desk(() => {
+  with_sheet(() => {
     desk = open_desk()
     _ = answer(desk, "A2 rejected")
     before = read_file("minutes")
@@ -639,8 +604,7 @@ test "dots may be inserted, struck from a parent, or struck from the bill with `
     3. C3: page 2, line 1, word 1 through page 2, line 1, word 3, strike "Salaries ...... $500"
     """
 
-  at_desk(() => {
-    write_file("sheet", dotted)
+  with_sheet(dotted, () => {
     expect run_command("order sheet rules") == CommandResult { stdout: "{expected}\n" }
   })
 }
@@ -652,8 +616,7 @@ test "an amendment that comes after its parent's vote is refused with a way out"
       + "take the late amendment off the sheet, or take back that vote"
   )
 
-  at_desk(() => {
-    write_file("sheet", parent)
+  with_sheet(parent, () => {
     expect run_command(vote_command, input: each("A1 adopted", "A1 rejected")).exit_code == 0
     write_file("sheet", "{parent}\nL1 to A1 p3 l12 w2 strike \"days\" insert \"weeks\"")
     expect run_command(status_command) == refusal
@@ -664,44 +627,8 @@ test "an amendment that comes after its parent's vote is refused with a way out"
   })
 }
 
-const bill_file = """
-  # Clean Water Bill
-  p3 l11 An owner who releases "trade waste" shall
-  p3 l12 give notice  within thirty days of the
-  p3 l13 discharge to the river board.
-  p3 l14
-
-  p4 l1 The Minister may
-  p4 l2 extend the time
-  p4 l4 by order.
-  """
-
-const fitting_sheet = [
-  `A1 p3 l12 w4 strike "thirty days" insert "sixty days"`,
-  `A2 to A1 p3 l12 w1 strike "sixty" insert "ninety"`,
-  `A3 p3 l12 w5 after "days" insert "in writing"`,
-  `A4 p3 l12 w4 after "thirty days" insert "at most"`,
-  `A5 p3 l11 w5 strike """trade waste""" insert "sewage"`,
-  `A6 p4 l1 w2 after "Minister" insert "or an inspector"`,
-  `A7 p3 l13 w5 thru p4 l4 w1 strike "board. The ... by" insert "authority, on its own"`,
-  `A8 p4 l4 w2 strike "order." insert "motion."`,
-  `A9 p3 l11 w1 thru p3 l11 w3 strike "An owner" insert "Whoever"`,
-].join("\n")
-
-const check_command = "check sheet rules bill"
-const fits = CommandResult { stdout: "The sheet fits the bill.\n" }
-
-fn with_bill(entries: Str, order: Str, scene: fn()) {
-  at_desk(() => {
-    write_file("sheet", entries)
-    write_file("rules", rules_file.replace("narrower_first", order))
-    write_file("bill", bill_file)
-    scene()
-  })
-}
-
 test "check passes a sheet that quotes the bill truly" with scenarios {
-  with_bill(fitting_sheet, "wider_first", () => { expect run_command(check_command) == fits })
+  with_bill(fitting_sheet, :wider_first, () => { expect run_command(check_command) == fits })
 }
 
 test "check lists the wrong entries in the sheet's order, and lets the bill settle their quarrels"
@@ -730,13 +657,13 @@ test "check lists the wrong entries in the sheet's order, and lets the bill sett
     B10: the bill has no p3 l14 w1; try p3 l13 w4
     """
 
-  with_bill(entries, "wider_first", () => {
+  with_bill(entries, :wider_first, () => {
     expect run_command(check_command) == CommandResult { exit_code: 1, stdout: "{expected}\n" }
   })
 }
 
 test "check refuses a bad bill" with scenarios {
-  with_bill(`A1 p3 l12 w1 strike "give"`, "wider_first", () => {
+  with_bill(`A1 p3 l12 w1 strike "give"`, :wider_first, () => {
     write_file("bill", "# Extract\np3 l12 give notice\np3 l13 in writing\np3 l13 to the board.\n")
     expect run_command(check_command) == stopped("bill: line 4: expected a place after p3 l13")
     expect run_command("check sheet rules other") == stopped("other: no such file or folder")
@@ -754,7 +681,7 @@ test "check refuses what order refuses, even beside a wrong entry" with scenario
     `X p4 l2 w2 thru p4 l1 w1 strike "the"`,
     `X p4 l2 w1 thru p4 l2 w2 strike "extend the time"`,
   )
-  with_bill("{sheet}\n{mistake}", "wider_first", () => {
+  with_bill("{sheet}\n{mistake}", :wider_first, () => {
     refusal = run_command("order sheet rules")
     expect refusal.exit_code == 2 and run_command(check_command) == refusal
     write_file("sheet", "{sheet}\nW p3 l12 w4 strike \"forty\"\n{mistake}")
@@ -769,8 +696,7 @@ test "check passes no sheet that order refuses, even if the bill has dots of its
     A2 p1 l1 w5 strike "day" insert "week"
     """
 
-  with_bill(entries, "wider_first", () => {
-    write_file("bill", "p1 l1 Pay ... $5 a day")
+  with_bill(entries, :wider_first, "p1 l1 Pay ... $5 a day", () => {
     refusal = stopped("sheet: A1 and A2 quote different words at p1 l1 w5")
     expect run_command("order sheet rules") == refusal and run_command(check_command) == refusal
     replace_in("sheet", "$5", "$5 a day")
@@ -778,18 +704,8 @@ test "check passes no sheet that order refuses, even if the bill has dots of its
   })
 }
 
-const slipped_sheet = """
-  C1 p3 l12 w1 strike "notice" insert "warning"
-  C2 p3 l12 w7 thru p3 l13 w1 strike "the discharge" insert "a spill"
-  C3 p3 l13 w1 after "discharge" insert "of oil"
-  C4 p4 l2 w1 strike "extend the time"
-  """
-
-const slip = `sheet: C1: the bill has "give" at p3 l12 w1; try p3 l12 w2`
-const vote_with_bill = "{vote_command} bill"
-
 test "with the bill, a wrong entry is a mistake in the sheet" with scenarios {
-  with_bill(slipped_sheet, "wider_first", () => {
+  with_bill(slipped_sheet, :wider_first, () => {
     expect run_command(vote_with_bill, input: "C1 adopted\n") == stopped(slip)
     expect read_file("minutes") is none
 
@@ -802,7 +718,7 @@ test "with the bill, a wrong entry is a mistake in the sheet" with scenarios {
 }
 
 test "a bill that the sheet fits changes nothing at the desk" with scenarios {
-  with_bill(fitting_sheet, "as_listed", () => {
+  with_bill(fitting_sheet, :as_listed, () => {
     results = "A2 adopted\nA9 adopted\nA1 adopted\nA7 withdrawn\n"
     expected = (run_command(vote_command, input: results), read_file("minutes"))
     remove_file("minutes")
@@ -816,7 +732,7 @@ test "an open desk stops at a wrong late amendment, or a bill that no longer fit
     ("bill", "The Minister", "Minister", `sheet: A4: the bill has "may" at p4 l1 w2; try p4 l1 w1`),
     ("bill", "p4 l4", "p4 l2", "bill: line 9: expected a place after p4 l2"),
   )
-  with_bill(sheet, "wider_first", () => {
+  with_bill(sheet, :wider_first, () => {
     desk = open_desk(vote_with_bill)
     replace_in("bill", "river", "harbour")
     expect answer(desk, "A2 rejected").stdout.starts_with("A2 decided")
@@ -827,18 +743,12 @@ test "an open desk stops at a wrong late amendment, or a bill that no longer fit
 }
 
 test "an open desk judges a late amendment by the bill as it now is" with scenarios {
-  with_bill(sheet, "wider_first", () => {
+  with_bill(sheet, :wider_first, () => {
     desk = open_desk(vote_with_bill)
     write_file("bill", "{bill_file}\np5 l1 Schedule")
     write_file("sheet", "{sheet}\nA5 p5 l1 w1 strike \"Schedule\"")
     expect answer(desk, "A5 withdrawn").stdout.starts_with("A5 withdrawn: in decision 1\n")
   })
-}
-
-const engross_command = "engross sheet rules minutes bill"
-
-fn enter(results: [Text]) {
-  expect run_command(vote_command, input: results.join("\n")).exit_code == 0
 }
 
 fn amend_the_bill() {
@@ -858,7 +768,7 @@ test "engross works in what was adopted, and its output is a bill" with scenario
     p4 l4 order.
     """
 
-  with_bill(fitting_sheet, "narrower_first", () => {
+  with_bill(fitting_sheet, :narrower_first, () => {
     amend_the_bill()
     expect run_command(engross_command) == CommandResult { stdout: "{expected}\n" }
     write_file("bill", expected)
@@ -879,14 +789,14 @@ test "engross passes over a wrong entry that wasn't adopted" with scenarios {
     p4 l4 by order.
     """
 
-  with_bill(slipped_sheet, "wider_first", () => {
+  with_bill(slipped_sheet, :wider_first, () => {
     enter([each("C1 rejected", "C1 withdrawn"), "C2 adopted", "C3 adopted", "C4 adopted"])
     expect run_command(engross_command) == CommandResult { stdout: "{expected}\n" }
   })
 }
 
 test "engross stops at a wrong adopted amendment, even a replaced one" with scenarios {
-  with_bill(slipped_sheet, "narrower_first", () => {
+  with_bill(slipped_sheet, :narrower_first, () => {
     enter(["C1 adopted", "C2 adopted"])
     expect run_command(engross_command) == stopped(slip)
 
@@ -904,7 +814,7 @@ test "engross refuses what status refuses, and a bad bill" with scenarios {
     ("rules", "= falls", "= stands"),
     ("minutes", "A5 rejected", "A5 lost"),
   )
-  with_bill(fitting_sheet, "narrower_first", () => {
+  with_bill(fitting_sheet, :narrower_first, () => {
     expect run_command(engross_command) == stopped("minutes: no such file or folder")
     amend_the_bill()
     expect run_command("engross sheet rules minutes rules")
@@ -927,7 +837,7 @@ test "--marked shows what each amendment struck and inserted" with scenarios {
     "p4 l4 [A7: by] order.",
   ].join("\n")
 
-  with_bill(fitting_sheet, "narrower_first", () => {
+  with_bill(fitting_sheet, :narrower_first, () => {
     amend_the_bill()
     expect run_command("{engross_command} --marked") == CommandResult { stdout: "{expected}\n" }
   })
@@ -944,8 +854,7 @@ test "an empty wording gets no braces, and a replacement comes before an earlier
     E p1 l1 w4 strike "d"
     """
 
-  with_bill(entries, "as_listed", () => {
-    write_file("bill", "p1 l1 a b c d")
+  with_bill(entries, :as_listed, "p1 l1 a b c d", () => {
     enter(["A1", "A", "B", "C", "D", "E"].map(id => "{id} adopted"))
     expect run_command(engross_command).stdout.lines()[1..] == ["p1 l1 a z y"]
     expect run_command("{engross_command} --marked").stdout.lines()[1..]
@@ -972,7 +881,7 @@ const deposit_bill = """
 const put_g1 = `Next question: G1: page 1, line 1, word 6, after "deposit" insert "with interest"`
 const put_b2 = `Next question: B2: in B1, word 1, strike "fourteen" and insert "ten"`
 
-fn with_government(scene: fn()) { with_bill(government_sheet, "wider_first", scene) }
+fn with_government(scene: fn()) { with_sheet(government_sheet, :wider_first, scene) }
 
 test "a bloc is recorded in voting order, and read back like any other decisions" with scenarios {
   announced = """
@@ -1011,8 +920,7 @@ test "a bloc is recorded in voting order, and read back like any other decisions
     p2 l1 a fine of $2,000 from 1 October.
     """
 
-  with_government(() => {
-    write_file("bill", deposit_bill)
+  with_bill(government_sheet, :wider_first, deposit_bill, () => {
     expect run_command(vote_with_bill, input: each("G3 G1 G2 adopted\n", " G2\tG3  G1 adopted"))
       == CommandResult { stdout: "{announced}\n" }
     expect read_file("minutes") == "{saved}\n"
@@ -1077,7 +985,7 @@ test "what overlaps two of a bloc falls by the first" with scenarios {
     No question remains.
     """
 
-  with_bill(entries, "wider_first", () => {
+  with_sheet(entries, :wider_first, () => {
     expect run_command(vote_command, input: "A3 A1 adopted\n")
       == CommandResult { stdout: "{expected}\n" }
   })
@@ -1099,15 +1007,15 @@ test "the desk carries on after a bloc with a bad id" with scenarios {
     {put_b2}
     """
 
-  complaints = """
-    amendments: not recorded: G9 isn't on the sheet
-    amendments: not recorded: G2 is named twice
-    amendments: not recorded: G3 isn't pending (G3 withdrawn: in decision 1)
-    """
+  complaints = not_recorded([
+    "G9 isn't on the sheet",
+    "G2 is named twice",
+    "G3 isn't pending (G3 withdrawn: in decision 1)",
+  ])
 
   with_government(() => {
     expect run_command(vote_command, input: results)
-      == CommandResult { exit_code: 1, stdout: "{printed}\n", stderr: "{complaints}\n" }
+      == CommandResult { exit_code: 1, stdout: "{printed}\n", stderr: complaints }
   })
 }
 
@@ -1124,7 +1032,7 @@ test "a bloc that lacks the question, or can't be decided in turn, is refused wh
     expect run_command(vote_command, input: typed) == CommandResult {
       exit_code: 1,
       stdout: "The minutes have 0 decisions.\n{put_g1}\n{put_g1}\n",
-      stderr: "amendments: not recorded: {message}\n",
+      stderr: not_recorded([message]),
     }
 
     expect read_file("minutes") is none
@@ -1137,7 +1045,7 @@ test "a bloc's lines are as status has them, even if one of it replaces another"
     W p1 l1 w1 strike "a b c" insert "y"
     """
 
-  with_bill(entries, "narrower_first", () => {
+  with_sheet(entries, :narrower_first, () => {
     expect run_command(vote_command, input: "W N adopted").stdout.lines()[2..] == [
       "N decided: adopted in decision 1, and then replaced by W",
       "W decided: adopted in decision 2",
@@ -1154,12 +1062,11 @@ test "a bloc isn't recorded against other words than the desk put" with scenario
     ("A4", "{late_amendment}\nA4"),
   )
   typed = if now.contains("A5") { "A4 A1 A5 adopted" } else { "A4 A1 adopted" }
-  at_desk(() => {
+  with_sheet(() => {
     replace_in("sheet", "A2 to", "# A2 to")
     desk = open_desk()
     replace_in("sheet", was, now)
-    expect answer(desk, typed).stderr
-      == "amendments: not recorded: A1 has changed since it was put\n"
+    expect answer(desk, typed).stderr == not_recorded(["A1 has changed since it was put"])
     expect read_file("minutes") is none
     expect answer(desk, typed).stdout.contains("A1 decided: adopted")
   })
@@ -1194,11 +1101,7 @@ const example_sheet = """
   A7 to A6 p4 l1 w3 after "inspector" insert "of rivers"
   """
 
-fn with_example(scene: fn()) { with_bill(example_sheet, "wider_first", scene) }
-
-fn not_recorded(reasons: [Text]) -> Text {
-  reasons.map(reason => "amendments: not recorded: {reason}\n").join("")
-}
+fn with_example(scene: fn()) { with_sheet(example_sheet, :wider_first, scene) }
 
 fn a1_inserting(words: Str) -> Text {
   "page 3, line 12, word 4, strike \"thirty days\" and insert \"{words}\""
@@ -1312,7 +1215,7 @@ test "a sitting without corrections gets no warning after a slip or a withdrawal
     A6 p4 l1 w2 after "Minister" insert "or an inspector"
     """
 
-  with_bill(entries, "wider_first", () => {
+  with_sheet(entries, :wider_first, () => {
     expect run_command(vote_command, input: "A2 adoptd\nA6 withdrawn\nA2 A1 adopted\n")
       == CommandResult {
         exit_code: 1,
@@ -1332,7 +1235,7 @@ fn already_engrossed(line_number: Int) -> CommandResult {
 const a6 = `A6 p4 l1 w2 after "Minister" insert "or an inspector"`
 
 test "engross refuses its own output" with scenarios {
-  with_bill(a6, "wider_first", () => {
+  with_bill(a6, :wider_first, () => {
     enter(["A6 adopted"])
     write_file("bill", run_command(engross_command).stdout)
     expect run_command(engross_command) == already_engrossed(1)
@@ -1340,7 +1243,7 @@ test "engross refuses its own output" with scenarios {
 }
 
 test "it says so before any wrong entry, wherever the heading is" with scenarios {
-  with_bill(`A1 p3 l12 w4 strike "thirty days" insert "sixty days"`, "wider_first", () => {
+  with_bill(`A1 p3 l12 w4 strike "thirty days" insert "sixty days"`, :wider_first, () => {
     enter(["A1 adopted"])
     write_file(
       "bill",
@@ -1360,7 +1263,7 @@ test "a heading with no decisions, or a line that's only like one, doesn't stop 
     "# Decisions: . Pending: 0.",
   )
   quoted = "p4 l2 # Decisions: 1. Pending: 0.\n"
-  with_bill(a6, "wider_first", () => {
+  with_bill(a6, :wider_first, () => {
     enter(["A6 adopted"])
     write_file("bill", "# Decisions: 0. Pending: 1.\n{comment}\np4 l1 The Minister may\n{quoted}")
     expect run_command(engross_command) == CommandResult {
@@ -1378,7 +1281,7 @@ test "an engrossed bill begins a new stage, once its heading is deleted" with sc
     No question remains.
     """
 
-  with_bill(`R1 p4 l1 w5 strike "inspector" insert "officer"`, "wider_first", () => {
+  with_bill(`R1 p4 l1 w5 strike "inspector" insert "officer"`, :wider_first, () => {
     write_file("bill", "# Decisions: 1. Pending: 0.\n{text}")
     expect run_command(check_command) == fits
     expect run_command(vote_with_bill, input: "R1 adopted\n")
@@ -1415,7 +1318,7 @@ test "whatever was decided, and however the print is handled, engross never amen
   style = each("", " --marked")
   handlings = [each(Handling.all), each(Handling.all)]
   entries = List.filled_by(11, at => `N p4 l1 w2 after "Minister" insert "N"`.replace("N", "N{at}"))
-  with_bill(entries.join("\n"), "as_listed", () => {
+  with_bill(entries.join("\n"), :as_listed, () => {
     write_file("minutes", "")
     enter(List.filled_by(count, at => "N{at} adopted"))
     printed = run_command(engross_command + style)

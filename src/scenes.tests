@@ -1,5 +1,7 @@
 // What the tests of whole commands share. They run the real main on a simulated machine.
-import server/scenarios { CommandResult, read_file, run_command, write_file }
+import server/scenarios {
+  CommandResult, HostProcess, becomes_true, read_file, run_command, start_command, write_file,
+}
 import ./main
 import ./rules { Order }
 
@@ -95,3 +97,23 @@ pub fn needs_thru(id: Str) -> CommandResult {
 }
 
 pub const fits = CommandResult { stdout: "The sheet fits the bill.\n" }
+
+// Deletes the last line of the minutes, if there are any.
+pub fn take_back_last_result() {
+  if read_file("minutes") is some(text) { write_file("minutes", text.trim_end().cut_last('\n').0) }
+}
+
+// Starts `vote`, and waits for its first question.
+pub fn open_desk(command: Str = vote_command) -> HostProcess {
+  desk = start_command(command)
+  expect becomes_true(1s, () => desk.stdout().lines().size == 2)
+  desk
+}
+
+// Types a result, and returns what the desk says to it. If the desk stops, that's its exit code.
+pub fn answer(desk: HostProcess, typed: Str) -> CommandResult {
+  (printed, complained) = (desk.stdout().size, desk.stderr().size)
+  desk.type_text("{typed}\n")
+  exit_code = desk.wait_for_exit(1s) else 0
+  CommandResult { exit_code, stdout: desk.stdout()[printed..], stderr: desk.stderr()[complained..] }
+}

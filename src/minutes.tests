@@ -120,12 +120,12 @@ fn twin_after_late_amendment(twins: Str, result: Str, rival_insertion: Fate) -> 
   report.status(Minutes.read(late, rules, minutes.text).sitting)[2]
 }
 
-test "it also revives a copy of an adopted insertion, if rival insertions stand" {
+test "a late amendment revives a copy of an adopted insertion, if rival insertions stand" {
   expect twin_after_late_amendment(twin_insertions, "X adopted", :stands)
     == `Y pending: page 1, line 1, word 1, after "a" insert "x"`
 }
 
-test "any other copy of an adopted proposal stays fallen, for another reason" {
+test "a late amendment leaves a copy of an adopted strike, or a barred rival, fallen" {
   expect twin_after_late_amendment(twin_insertions, "X adopted", :falls)
     == "Y fallen: it inserts at the same place as X, which was adopted in decision 1"
   expect twin_after_late_amendment(

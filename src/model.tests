@@ -349,7 +349,7 @@ test "`order` names just the overlaps that the model finds" (seed: u64) {
 
 test "any sitting goes as the model says" (seed: u64) { _ = run_sitting(seed) }
 
-test "so do a thousand fixed ones, which between them end in every way" {
+test "a thousand fixed sittings go as the model says, and between them end in every way" {
   set_time_limit(120s)
   var endings = Set<Text>()
   for seed in 0..1000 {
@@ -459,7 +459,7 @@ test "a late amendment counts as if it had always been on the sheet" (seed: u64)
     .all(effect => effect == "refused" or effect == "identical revived")
 }
 
-test "in a thousand fixed sittings, it revives only what fell as identical" {
+test "in a thousand fixed sittings, a late amendment revives only what fell as identical" {
   set_time_limit(120s)
   var effects = Set<Text>()
   for seed in 0..1000 { effects.extend(run_late_amendment(u64(seed))) }
@@ -527,7 +527,7 @@ fn run_blocs(seed: u64) -> List<Text> {
 
 test "any sitting with blocs goes as the model says" (seed: u64) { _ = run_blocs(seed) }
 
-test "so do five hundred fixed ones, whose blocs are taken and refused in every way" {
+test "five hundred fixed sittings go as the model says, with blocs taken and refused in every way" {
   set_time_limit(120s)
   var endings = List<Text>()
   for seed in 0..500 { endings += run_blocs(u64(seed)) }

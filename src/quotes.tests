@@ -20,7 +20,7 @@ test "a passage of a parent may be quoted in full, with dots, or by its opening 
   expect of_parent(1, 4, quote) == "accepted"
 }
 
-test "any other quote of it is refused" {
+test "a quote that doesn't stand for its parent's passage is refused" {
   quote = each(
     "nothing like it",
     "y z",

@@ -1,7 +1,7 @@
 // Tests of which sheets the commands take, with the bill and without it.
 import server/scenarios { CommandResult, read_file, remove_file, run_command, write_file }
 import ./scenes {
-  check_command, fits, fitting_sheet, needs_thru, replace_in, sheet, slip, slipped_sheet,
+  bill_file, check_command, fits, fitting_sheet, needs_thru, replace_in, sheet, slip, slipped_sheet,
   status_command, stopped, vote_command, vote_with_bill, with_bill, with_sheet,
 }
 
@@ -166,5 +166,38 @@ test "a bill that the sheet fits changes nothing at the desk" with scenarios {
     expected = (run_command(vote_command, input: results), read_file("minutes"))
     remove_file("minutes")
     expect (run_command(vote_with_bill, input: results), read_file("minutes")) == expected
+  })
+}
+
+// Which of several mistakes is named.
+
+const too_long = `L p4 l2 w1 thru p4 l2 w2 strike "extend the time"`
+const disagreeing = `D p3 l12 w4 strike "forty"`
+const misquoting = `M to A1 p3 l12 w2 strike "sixty"`
+
+test "without the bill, quotes of it are judged in the sheet's order, and before those of a parent"
+    with scenarios {
+  (mistakes, message) = each(
+    ("{too_long}\n{disagreeing}", "L quotes more words than its passage has"),
+    ("{disagreeing}\n{too_long}", "A1 and D quote different words at p3 l12 w4"),
+    ("{misquoting}\n{too_long}", "L quotes more words than its passage has"),
+    ("{misquoting}\n{disagreeing}", "A1 and D quote different words at p3 l12 w4"),
+    ("{disagreeing}\n{disagreeing}", "D is on the sheet twice"),
+  )
+  with_sheet("{sheet}\n{mistakes}", () => {
+    expect run_command("order sheet rules") == stopped("sheet: {message}")
+  })
+}
+
+test "with the bill, any other mistake in the sheet comes before different words or a bad bill"
+    with scenarios {
+  (mistakes, message) = each(
+    ("{disagreeing}\n{too_long}", "L quotes more words than its passage has"),
+    ("{misquoting}\n{too_long}", "L quotes more words than its passage has"),
+    ("{disagreeing}\n{misquoting}", "M misquotes what A1 inserts at word 2"),
+    ("{too_long}\n{too_long}", "L is on the sheet twice"),
+  )
+  with_bill("{sheet}\n{mistakes}", :wider_first, each(bill_file, "nonsense"), () => {
+    expect run_command(check_command) == stopped("sheet: {message}")
   })
 }

@@ -1,19 +1,14 @@
-// The command line. Only this module uses files and the standard streams.
+// The command line, and what each command reads and prints.
 import cli
 import io
-import system
-import ./agenda { Agenda }
-import ./bill { Bill }
+import ./business { Business, Paper, WrongEntries, check_against_bill, in_file }
 import ./comparison
 import ./corrections { Corrections, Refused }
 import ./engrossing
-import ./entry { Entry }
-import ./fit
-import ./lines { BadLine, Problem }
+import ./lines { Problem }
 import ./minutes { Minutes, Question, keeps_decisions, vanished, was_entered }
+import ./output { complain, print_lines, printout }
 import ./report
-import ./rules { Rules, read_rules }
-import ./shorthand
 
 // Works out the voting order of a sheet of amendments, and which of them fall away.
 data Options { command: Command }
@@ -37,98 +32,6 @@ Style is cli.Cli
 
 // Only a result changes a file, and the limits in package.stet say which one.
 claim never uses files except [files.read, Desk.announce_result]
-
-// Puts the file's name on any mistake that `parse` finds in it.
-fn in_file<T: Owned>(file: cli.File, parse: fn() -> T fails BadLine | Problem) -> T {
-  parse() catch e {
-    fail match e {
-      BadLine(bad) => Problem { message: "{file}: line {bad.line_number}: {bad.message}" }
-      Problem(problem) => Problem { message: "{file}: {problem.message}" }
-    }
-  }
-}
-
-// The sheet, the rules or the bill, with the text that its file had when it was last read.
-data Paper { file: cli.File, text: Text }
-
-fn Paper.read(file: cli.File) -> Paper { Paper { file, text: io.read_text(file.path()) } }
-
-// A pipe can only be read once, and so can't change.
-fn Paper.reread(self) -> Paper {
-  is_pipe = io.stat(@file.path()) is some(found) and found.kind != :file
-  if is_pipe { self } else { Paper.read(@file) }
-}
-
-fn Paper.as_bill(self) -> Bill { in_file(@file, () => Bill.read(@text)) }
-
-// A sheet's entries that misquote the bill, each with the line that `check` prints for it.
-data WrongEntries { sheet: cli.File, complaints: List<Text> }
-
-fn check_against_bill(sheet: cli.File, entries: [Entry], bill: Bill) {
-  claim succeeds == every entry in entries { not fit.is_wrong(entry, bill) }
-
-  complaints = fit.complaints(entries, bill)
-  if not complaints.is_empty() { fail WrongEntries { sheet, complaints } }
-}
-
-// What's before the chamber, and the papers that say so.
-type Business { sheet: Paper, rules_paper: Paper, bill: Paper?, agenda: Agenda, rules: Rules }
-  // With a bill, nothing that misquotes it is before the chamber.
-  claim if @bill is some(paper) {
-    Bill.read(paper.text) returns read
-      and every each in @agenda.amendments { not fit.is_wrong(each.entry, read) }
-  }
-
-fn Business.new(take sheet: Paper, take rules_paper: Paper, take bill: Paper?) -> Business {
-  claim if succeeds { (result.bill is none) == (old bill is none) }
-
-  // With a bill or without, the sheet passes all that `order` asks, and gives the same agenda.
-  claim if succeeds {
-    read_rules(result.rules_paper.text) == result.rules
-      and Agenda.new(shorthand.read_sheet(result.sheet.text), result.rules) == result.agenda
-  }
-
-  rules = in_file(rules_paper.file, () => read_rules(rules_paper.text))
-  entries = in_file(sheet.file, () => shorthand.read_sheet(sheet.text))
-  if bill is some(paper) {
-    // The sheet's other mistakes come first, but the bill says which of two quotes is wrong.
-    _ = in_file(sheet.file, () => Agenda.new(entries, rules, compares_words: false))
-    check_against_bill(sheet.file, entries, paper.as_bill())
-  }
-
-  // This can refuse even a sheet that fits the bill, if a quote has the bill's own dots.
-  agenda = in_file(sheet.file, () => Agenda.new(entries, rules))
-  Business { sheet, rules_paper, bill, agenda, rules }
-}
-
-fn Business.read(sheet: cli.File, rules: cli.File, bill: cli.File? = none) -> Business {
-  Business(Paper.read(sheet), Paper.read(rules), bill.map(file => Paper.read(file)))
-}
-
-fn Business.catch_up(edit self) {
-  claim (@bill is none) == (old @bill is none)
-
-  (sheet, rules, bill) = (@sheet.reread(), @rules_paper.reread(), @bill.map(each => each.reread()))
-  if sheet.text != @sheet.text or rules.text != @rules_paper.text or bill?.text != @bill?.text {
-    self = Business(sheet, rules, bill)
-  }
-}
-
-fn Business.read_minutes(self, file: cli.File, text: Str) -> Minutes {
-  claim if succeeds {
-    result.text == text and result.sitting.agenda == @agenda and result.sitting.rules == @rules
-  }
-
-  in_file(file, () => Minutes.read(@agenda, @rules, text))
-}
-
-spec fn printout(texts: [Text]) -> [u8] { texts.flat_map(text => text.bytes + "\n") }
-
-fn print_lines(texts: [Text]) {
-  claim if succeeds { io.printed() == printout(texts) }
-
-  io.write_stdout(texts.map(text => "{text}\n").join(""))
-}
 
 fn compare(sheet: cli.File) -> u8 {
   text = io.read_text(sheet.path())
@@ -361,10 +264,6 @@ fn run(command: Command) -> u8 {
     :engross(sheet, rules, minutes, bill, style) => engross(sheet, rules, minutes, bill, style)
     :compare(sheet) => compare(sheet)
   }
-}
-
-fn complain(message: Str) {
-  io.print_error("amendments: {system.unquoted_line(message)}")
 }
 
 pub fn main() -> u8 {

@@ -1,12 +1,16 @@
 // The saved record of a sitting: the rules that decide what falls, and then a line for each result.
 // Everything else is worked out again from those lines.
-part entering, entering_lemmas, reading_back
+part minutes_lemmas, minutes_terms, reading_back
 
 import ./agenda { Agenda }
 import ./lines { Problem, is_tidy, kept_lines }
 import ./report
 import ./rules { Rules }
 import ./sitting { Decision, Outcome, Sitting, Standing, keeps_settled }
+import ./typed_line {
+  bloc_in, ids_in, is_rising, is_timely, not_pending, outcome_in, position_of, read_bloc,
+  read_outcome,
+}
 
 pub type Minutes { pub readonly sitting: Sitting, pub readonly text: Text }
   // However the results came in, no needless question has been put, and none is waiting to be.
@@ -73,12 +77,25 @@ fn replay(edit sitting: Sitting, line: Str) {
     after_line(old sitting, line) is none
   }
 
-  (at, outcome) = read_result(sitting, line.cut(':').0)
+  (at, outcome) = read_saved_result(sitting, line.cut(':').0)
   expected = minute(sitting, at, outcome)
   record(edit sitting, at, outcome)
   if line != expected {
     fail Problem { message: "going by the sheet, this would be `{expected}`" }
   }
+}
+
+// Reads the start of a saved line, such as "A1 adopted". Unlike a typed line, it has just one id.
+fn read_saved_result(sitting: Sitting, text: Str) -> (Size, Outcome) {
+  claim if succeeds {
+    result_in(sitting.agenda, text) == result
+  } else {
+    result_in(sitting.agenda, text) is none
+  }
+
+  (id, word) = text.cut(' ')
+  outcome = read_outcome(word else "")
+  (position_of(sitting, id), outcome)
 }
 
 // Adds a result such as "A1 adopted" or "A3 A1 adopted". Returns its amendments and then those that
@@ -255,75 +272,6 @@ fn preamble(text: Str, rules: Rules, has_decisions: Bool) -> Text {
 
   proof lines.a_line_is_added(text + line_end, heading(rules))
   if has_heading { line_end } else { "{line_end}{heading(rules)}\n" }
-}
-
-fn read_result(sitting: Sitting, text: Str) -> (Size, Outcome) {
-  claim if succeeds {
-    result_in(sitting.agenda, text) == result
-  } else {
-    result_in(sitting.agenda, text) is none
-  }
-
-  (id, word) = text.cut(' ')
-  outcome = read_outcome(word else "")
-  (position_of(sitting, id), outcome)
-}
-
-// Returns the pending amendments that a typed line names, in voting order, and their outcome.
-fn read_bloc(sitting: Sitting, typed: Str) -> (List<Size>, Outcome) {
-  claim succeeds == is_timely(sitting, typed)
-  claim if succeeds {
-    result.0 == bloc_in(sitting.agenda, typed) and outcome_in(typed) == result.1
-  }
-
-  claim if succeeds {
-    result.0.size == ids_in(typed).size > 0 and is_rising(result.0)
-  }
-
-  claim if succeeds {
-    every at in result.0 { sitting.standings.get(at) == :pending }
-  }
-
-  claim if succeeds and result.1 != :withdrawn {
-    sitting.next_question() is some(next) and result.0.has(next)
-  }
-
-  (named, word) = typed.cut_last(' ')
-  outcome = read_outcome(word else "")
-  ids = named.split(' ').list()
-  prove ids == ids_in(typed)
-  var bloc = List<Size>()
-  for index, id in ids {
-    invariant are_named(sitting, bloc, ids[..index])
-
-    at = position_of(sitting, id)
-    if bloc.has(at) { fail Problem { message: "{id} is named twice" } }
-    if sitting.standings[at] != :pending { fail not_pending(sitting, at) }
-    bloc.push(at)
-  }
-
-  // A vote that leaves out the question most likely has a mistyped id.
-  if outcome != :withdrawn and sitting.next_question() is some(next) and not bloc.has(next) {
-    fail Problem { message: "the question is on {sitting.id(next)}, not {ids.join(" or ")}" }
-  }
-
-  spec as_typed = bloc
-  bloc.sort()
-  proof sorting_gives_the_bloc(sitting, typed, as_typed, bloc)
-  (bloc, outcome)
-}
-
-fn read_outcome(word: Str) -> Outcome {
-  Outcome.from_name(word)
-    else fail Problem { message: "expected an id, and then adopted, rejected or withdrawn" }
-}
-
-fn position_of(sitting: Sitting, id: Str) -> Size {
-  sitting.agenda.find(id) else fail Problem { message: "{id} isn't on the sheet" }
-}
-
-fn not_pending(sitting: Sitting, at: Size) -> Problem {
-  Problem { message: "{sitting.id(at)} isn't pending ({report.status_line(sitting, at)})" }
 }
 
 fn record(edit sitting: Sitting, at: Size, outcome: Outcome) {

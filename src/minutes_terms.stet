@@ -1,39 +1,5 @@
-// The terms of the claims about entering a result.
+// The terms of the claims about what a typed result adds to the minutes.
 part of minutes
-
-// A typed line's words, except for the last.
-spec fn ids_in(typed: [u8]) -> [[u8]] {
-  (named, rest) = typed.cut_last(' ')
-  if rest is none { [] } else { named.parts(' ') }
-}
-
-spec fn outcome_in(typed: [u8]) -> Outcome? {
-  word = try typed.cut_last(' ').1
-  if word == "adopted" { return :adopted }
-  if word == "rejected" { return :rejected }
-  if word == "withdrawn" { :withdrawn } else { none }
-}
-
-// The amendments that the line names, in voting order.
-spec fn bloc_in(agenda: Agenda, typed: [u8]) -> [Int] {
-  range_list(0, agenda.amendments.size)
-    .filter(at => ids_in(typed).has(agenda.amendments[at].entry.id))
-}
-
-spec fn is_pending(sitting: Sitting, id: [u8]) -> Bool {
-  any at, each in sitting.agenda.amendments {
-    each.entry.id == id and sitting.standings[at] == :pending
-  }
-}
-
-// The line names pending amendments, once each. If it's a vote, one of them is the next question.
-spec fn is_timely(sitting: Sitting, typed: [u8]) -> Bool {
-  outcome = outcome_in(typed) else return false
-  ids = ids_in(typed)
-  (every index, id in ids { is_pending(sitting, id) and not ids[..index].has(id) })
-    and (outcome == :withdrawn
-      or (sitting.next_question() is some(next) and ids.has(sitting.id(next))))
-}
 
 // The sitting once each amendment has had its result in turn, or none if one of them can't.
 spec fn after_bloc(sitting: Sitting, bloc: [Int], outcome: Outcome) -> Sitting? {
@@ -83,10 +49,6 @@ spec fn is_voted_on(agenda: Agenda, typed: [u8], at: Int) -> Bool {
 
 spec fn is_amended(agenda: Agenda, typed: [u8], at: Int) -> Bool {
   outcome_in(typed) is some(outcome) and amends(agenda, bloc_in(agenda, typed), outcome, at)
-}
-
-spec fn is_rising(positions: [Int]) -> Bool {
-  every i in 1..positions.size { positions[i - 1] < positions[i] }
 }
 
 // The amendments that were just decided, and then each other one that has changed, which fell.

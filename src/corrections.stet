@@ -1,5 +1,6 @@
 // The entries that were corrected under an open desk, and the warnings that it owes for them.
 import ./agenda { Agenda }
+import ./desk { Refused }
 import ./entry { Entry }
 import ./report
 import ./sitting { Sitting }
@@ -44,12 +45,6 @@ pub fn Corrections.move_on(edit self, sitting: Sitting) {
   }
 
   if sitting.next_question() is some(next) { @owed.swap_remove(sitting.id(next)) }
-}
-
-// A result that can't be recorded. Unlike a Problem, it doesn't end the sitting.
-pub data Refused {
-  reasons: List<Text>,
-  notes: List<Text> = [],  // printed before the next question
 }
 
 // Refuses a vote for the amendments in it that have changed. `put` is the id on the screen.

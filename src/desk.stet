@@ -1,12 +1,17 @@
 // A desk that takes results one after another, while the clerk or other desks change its files.
+part warnings
+
 import cli
 import io
+import ./agenda { Agenda }
 import ./business { Business }
-import ./corrections { Corrections }
-import ./lines { Problem }
-import ./minutes { Minutes, Question, keeps_decisions, vanished, was_entered }
+import ./entry { Entry }
+import ./lines { Problem, kept_lines }
+import ./minutes { Minutes, amends, was_entered }
 import ./output { print_lines, printout }
 import ./report
+import ./sitting { Sitting }
+import ./typed_line { bloc_in, outcome_in, read_bloc }
 
 // A result that can't be recorded. Unlike a Problem, it doesn't end the sitting.
 pub data Refused {
@@ -64,7 +69,7 @@ pub fn Desk.announce_result(edit self, typed: Str) {
 
   // These are taken first, since the update starts again if the file changes meanwhile, and by then
   // `@minutes` has a result that was never saved.
-  (put, seen) = (@minutes.next_question(), copy @minutes.text)
+  (put, seen) = (question_put(@minutes.sitting), copy @minutes.text)
   var changed = List<Size>()
   io.update(@file.path(), saved => {
     claim if succeeds {
@@ -80,9 +85,7 @@ pub fn Desk.announce_result(edit self, typed: Str) {
   })
 
   print_lines(report.news(@minutes.sitting, changed))
-  if @minutes.sitting.decisions.last()?.outcome != :withdrawn {
-    @corrections.move_on(@minutes.sitting)
-  }
+  @corrections.move_on(@minutes.sitting)
 }
 
 // Desks that share the file take turns, and each first catches up with what the others have saved.
@@ -122,25 +125,25 @@ fn Desk.add_result(edit self, saved: [u8]?, typed: Str, put: Question?, seen: St
   // Neither a result that's taken nor a refusal for another reason uses up a warning here.
   claim if succeeds or Corrections.warn never called { @corrections.follows(old @corrections) }
 
-  text = (saved else []).utf8() else fail io.error(@file.path(), :not_utf8)
-  is_current = text == @minutes.text
-    and @minutes.sitting.agenda == @business.agenda
-    and @minutes.sitting.rules == @business.rules
-  if not is_current {
-    @minutes = @business.read_minutes(@file, text)
-    @corrections.read(@business.agenda)
-  }
+  @catch_up_with(saved else [])
+  check_nothing_vanished(seen, @minutes.text)
 
-  lost = vanished(seen, text)
-  if not lost.is_empty() {
-    fail Refused { reasons: ["the minutes no longer have {lost.join(", ")}"] }
-  }
-
+  // A mistake in the typed line refuses just that result, where one in a file stops the desk.
   {
-    changed = @minutes.changed_in(typed, put, @corrections.owed)
-    if not changed.is_empty() { fail @corrections.warn(@minutes.sitting, changed, put?.id) }
+    @corrections.check_vote(@minutes.sitting, typed, put)
     @minutes.enter(typed)
   } catch Problem(problem) {
     fail Refused { reasons: [problem.message] }
   }
+}
+
+// Works the sitting out again, if the saved minutes, the sheet or the rules have changed.
+fn Desk.catch_up_with(edit self, saved: [u8]) {
+  text = saved.utf8() else fail io.error(@file.path(), :not_utf8)
+  is_current = text == @minutes.text
+    and @minutes.sitting.agenda == @business.agenda
+    and @minutes.sitting.rules == @business.rules
+  if is_current { return }
+  @minutes = @business.read_minutes(@file, text)
+  @corrections.read(@business.agenda)
 }

@@ -187,53 +187,6 @@ fn Minutes.add(edit self, at: Size, outcome: Outcome) {
   prove sitting_from(was.agenda, was.rules, kept_lines(headed)) == was
 }
 
-// A question as it's put to the chamber.
-pub data Question { id: Text, words: Text }
-
-pub fn Minutes.next_question(self) -> Question? {
-  at = try @sitting.next_question()
-  Question { id: @sitting.id(at), words: report.question(@sitting, at) }
-}
-
-// The amendments that the line votes on, and that the chamber may have heard in other words, in
-// voting order. Those are the corrected ones, and the question that the desk put if it's reworded.
-pub fn Minutes.changed_in(self, typed: Str, put: Question?, corrected: Set<Text>) -> List<Size> {
-  claim if succeeds {
-    every at in 0..@sitting.standings.size {
-      if is_voted_on(@sitting.agenda, typed, at) and not result.has(at) {
-        not corrected.has(@sitting.id(at))
-          and if put is some(question) and @sitting.id(at) == question.id {
-            report.question(@sitting, at) == question.words
-              and not is_amended(@sitting.agenda, typed, at)
-          }
-      }
-    }
-  }
-
-  (bloc, outcome) = read_bloc(@sitting, typed)
-  if outcome == :withdrawn { return [] }
-  bloc.filter(at => {
-    if corrected.has(@sitting.id(at)) { return true }
-    question = put else return false
-
-    // A bloc would reword the question too, by adopting an amendment to it that has come since.
-    @sitting.id(at) == question.id
-      and (report.question(@sitting, at) != question.words
-        or (outcome == :adopted and bloc.any(each => @sitting.parent(each) == at)))
-  })
-}
-
-// The results, such as "A1 adopted", whose lines are in `seen` but not in `text`.
-pub fn vanished(seen: Str, text: Str) -> List<Text> {
-  claim result.is_empty() == keeps_decisions(seen, text)
-
-  if text == seen { return [] }
-  kept = Set.of(lines.numbered(text).map(line => line.text))
-  lines.numbered(seen)
-    .filter(line => not line.text.starts_with("rules:") and not kept.has(line.text))
-    .map(line => "{line.text.cut(':').0}")
-}
-
 fn others_changed(before: [Standing], after: [Standing], bloc: [Size]) -> List<Size> {
   require before.size == after.size
   claim is_rising(result) and every at in result { at < after.size }

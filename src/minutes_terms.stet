@@ -37,18 +37,10 @@ spec fn adds_bloc(before: Sitting, bloc: [Int], outcome: Outcome, after: Sitting
     }
 }
 
-spec fn amends(agenda: Agenda, bloc: [Int], outcome: Outcome, parent: Int) -> Bool {
+pub spec fn amends(agenda: Agenda, bloc: [Int], outcome: Outcome, parent: Int) -> Bool {
   outcome == :adopted and any at in bloc {
     agenda.amendments.get(at) is some(each) and each.parent is some(found) and found == parent
   }
-}
-
-spec fn is_voted_on(agenda: Agenda, typed: [u8], at: Int) -> Bool {
-  outcome_in(typed) != :withdrawn and bloc_in(agenda, typed).has(at)
-}
-
-spec fn is_amended(agenda: Agenda, typed: [u8], at: Int) -> Bool {
-  outcome_in(typed) is some(outcome) and amends(agenda, bloc_in(agenda, typed), outcome, at)
 }
 
 // The amendments that were just decided, and then each other one that has changed, which fell.
@@ -65,11 +57,6 @@ spec fn is_news(changed: [Int], before: Sitting, after: Sitting) -> Bool {
     and every at, standing in after.standings {
       changed.count_of(at) == if standing == before.standings[at] { 0 } else { 1 }
     }
-}
-
-// Each line but the heading is a decision. An id has no colon, so none of those begins as it does.
-pub spec fn keeps_decisions(seen: [u8], text: [u8]) -> Bool {
-  every line in kept_lines(seen) { line.starts_with("rules:") or kept_lines(text).has(line) }
 }
 
 // `after` is the sitting in the saved text with one more result, and `changed` is the news of it.

@@ -7,7 +7,7 @@ import ./agenda { Agenda }
 import ./business { Business }
 import ./entry { Entry }
 import ./lines { Problem, kept_lines }
-import ./minutes { Minutes, amends, was_entered }
+import ./minutes { Minutes, amends, heading_and_decisions, result_part, was_entered }
 import ./output { print_lines, printout }
 import ./report
 import ./sitting { Sitting }

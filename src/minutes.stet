@@ -3,7 +3,7 @@
 part minutes_lemmas, minutes_terms, reading_back
 
 import ./agenda { Agenda }
-import ./lines { Problem, is_tidy, kept_lines }
+import ./lines { Line, Problem, is_tidy, kept_lines }
 import ./report
 import ./rules { Rules }
 import ./sitting { Decision, Outcome, Sitting, Standing, keeps_settled }
@@ -28,23 +28,44 @@ pub fn Minutes.read(agenda: Agenda, rules: Rules, text: Str) -> Minutes {
   }
 
   var sitting = Sitting.new(agenda, rules)
-  for at, line in lines.numbered(text) {
-    invariant sitting.is_in_order() and sitting.agenda == agenda and sitting.rules == rules
-    invariant sitting_from(agenda, rules, kept_lines(text)[..at]) == sitting
+  (some(first), decisions) = heading_and_decisions(text) else return Minutes { sitting, text }
+  proof a_bad_line_spoils_all(agenda, rules, kept_lines(text), 1)
+  if first.text != heading(rules) {
+    message = "minutes kept under these rules begin with `{heading(rules)}`"
+    fail first.blame(Problem { message })
+  }
 
-    prove kept_lines(text)[at] == line.text
-    prove kept_lines(text)[..at + 1][..at] == kept_lines(text)[..at]
-    proof a_bad_line_spoils_all(agenda, rules, kept_lines(text), at + 1)
-    if at > 0 {
-      replay(edit sitting, line.text) catch e { fail line.blame(e) }
-    } else if line.text != heading(rules) {
-      message = "minutes kept under these rules begin with `{heading(rules)}`"
-      fail line.blame(Problem { message })
-    }
+  for at, line in decisions {
+    invariant sitting.is_in_order() and sitting.agenda == agenda and sitting.rules == rules
+    invariant sitting_from(agenda, rules, kept_lines(text)[..at + 1]) == sitting
+
+    prove kept_lines(text)[at + 1] == line.text
+    prove kept_lines(text)[..at + 2][..at + 1] == kept_lines(text)[..at + 1]
+    proof a_bad_line_spoils_all(agenda, rules, kept_lines(text), at + 2)
+    replay(edit sitting, line.text) catch e { fail line.blame(e) }
   }
 
   Minutes { sitting, text }
 }
+
+// The first line is the heading, whatever it says, and each line after it is a decision.
+pub fn heading_and_decisions(text: Str) -> (Line?, List<Line>) {
+  claim if result.0 is some(first) {
+    kept_lines(text).size == result.1.size + 1
+      and kept_lines(text)[0] == first.text
+      and every at, line in result.1 { kept_lines(text)[at + 1] == line.text }
+  } else {
+    kept_lines(text).size == 0 and result.1.is_empty()
+  }
+
+  var written = lines.numbered(text)
+  if written.is_empty() { return (none, []) }
+  first = written.remove(0)
+  (first, written)
+}
+
+// The start of a decision's line, such as "A1 adopted".
+pub fn result_part(line: Str) -> Str { line.cut(':').0 }
 
 fn heading(rules: Rules) -> Text {
   claim is_tidy(result) and result.starts_with("rules")
@@ -77,7 +98,7 @@ fn replay(edit sitting: Sitting, line: Str) {
     after_line(old sitting, line) is none
   }
 
-  (at, outcome) = read_saved_result(sitting, line.cut(':').0)
+  (at, outcome) = read_saved_result(sitting, result_part(line))
   expected = minute(sitting, at, outcome)
   record(edit sitting, at, outcome)
   if line != expected {
@@ -85,7 +106,7 @@ fn replay(edit sitting: Sitting, line: Str) {
   }
 }
 
-// Reads the start of a saved line, such as "A1 adopted". Unlike a typed line, it has just one id.
+// Unlike a typed line, a saved one has just one id.
 fn read_saved_result(sitting: Sitting, text: Str) -> (Size, Outcome) {
   claim if succeeds {
     result_in(sitting.agenda, text) == result

@@ -146,16 +146,15 @@ fn check_nothing_vanished(seen: Str, text: Str) {
   claim succeeds == keeps_decisions(seen, text)
 
   if text == seen { return }
+  (_, decisions) = heading_and_decisions(seen)
   kept = Set.of(lines.numbered(text).map(line => line.text))
-  lost = lines.numbered(seen)
-    .filter(line => not line.text.starts_with("rules:") and not kept.has(line.text))
-    .map(line => "{line.text.cut(':').0}")
+  lost = decisions.filter(line => not kept.has(line.text)).map(line => "{result_part(line.text)}")
   if not lost.is_empty() {
     fail Refused { reasons: ["the minutes no longer have {lost.join(", ")}"] }
   }
 }
 
-// Each line but the heading is a decision. An id has no colon, so none of those begins as it does.
+// Each line but the first, which is the heading, is a decision.
 spec fn keeps_decisions(seen: [u8], text: [u8]) -> Bool {
-  every line in kept_lines(seen) { line.starts_with("rules:") or kept_lines(text).has(line) }
+  every at, line in kept_lines(seen) { at == 0 or kept_lines(text).has(line) }
 }

@@ -53,7 +53,7 @@ fn cells_of(sitting: Sitting, bill: Bill) -> List<Cell> {
   var cells = bill.words.map(word => Cell { word })
   for done, at in changes {
     invariant every index, cell in cells {
-      shows(cell, sitting, changes[..done], bill.words[index], bill.places[index])
+      has_worked_in(cell, sitting, changes[..done], bill.words[index], bill.places[index])
     }
 
     work_in(edit cells, sitting.agenda.amendments[at].entry, at, bill)

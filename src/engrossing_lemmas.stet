@@ -2,7 +2,13 @@
 part of engrossing
 
 // The cell has just these amendments worked in.
-spec fn shows(cell: Cell, sitting: Sitting, done: [Size], word: [u8], place: Place) -> Bool {
+spec fn has_worked_in(
+  cell: Cell,
+  sitting: Sitting,
+  done: [Size],
+  word: [u8],
+  place: Place,
+) -> Bool {
   cell.word == word
     and (cell.struck_by is not none) == done.any(at => strikes(entry_at(sitting, at), place))
     and cell.added == done.filter(at => goes_at(entry_at(sitting, at), place))

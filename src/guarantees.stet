@@ -25,7 +25,7 @@ spec fn Sitting.has_its_place(self, at: Size) -> Bool {
   }
 }
 
-spec fn Sitting.shows(self, number: Size) -> Bool {
+spec fn Sitting.has_taken_effect(self, number: Size) -> Bool {
   decision = @decisions[number]
   decision.amendment < @standings.size and match @standings[decision.amendment] {
     :decided(by) => by == number and decision.outcome != :withdrawn

@@ -52,8 +52,8 @@ pub type Sitting {
   // An amendment to an amendment is settled before its parent's vote, and never outlasts it.
   claim every at in 0..@standings.size { @has_its_place(at) }
 
-  // Every decision shows in its amendment's standing, so nothing is decided twice.
-  claim every number in 0..@decisions.size { @shows(number) }
+  // Every decision is in its amendment's standing, so nothing is decided twice.
+  claim every number in 0..@decisions.size { @has_taken_effect(number) }
 
   // Nothing stops being pending except by a recorded decision, and each fall's reason is true.
   claim every at in 0..@standings.size { @is_accounted_for(at) }

@@ -40,8 +40,7 @@ pub type Agenda { pub readonly amendments: List<Amendment> }
     every b, other in @amendments { a == b or one.entry.id != other.entry.id }
   }
 
-// Without `compares_words`, entries may quote different words at one place, for the bill to judge.
-pub fn Agenda.new(entries: [Entry], rules: Rules, compares_words: Bool = true) -> Agenda {
+pub fn Agenda.new(entries: [Entry], rules: Rules) -> Agenda {
   proved require every entry in entries { is_well_formed(entry) }
 
   // The agenda has each of the sheet's entries exactly once, with the parent that the sheet names.
@@ -54,10 +53,35 @@ pub fn Agenda.new(entries: [Entry], rules: Rules, compares_words: Bool = true) -
   // Amendments to the same text come in the order that the rules give, and ties as on the sheet.
   claim if succeeds { follows_order(result.entries(), entries, rules.order) }
 
-  // This comes first, since dots that are counted as words would look like a misquote.
-  quotes.check_for_dots(entries)
   ordered = in_voting_order(entries, rules)
-  quotes.check_against_each_other(entries, compares_words)
+  quotes.check_against_each_other(entries)
+  linked_to_parents(ordered)
+}
+
+// Gives the same agenda as `new`, but takes entries that quote different words at one place, so
+// that the bill can say which of them is wrong.
+pub fn Agenda.for_bill(entries: [Entry], rules: Rules) -> Agenda {
+  proved require every entry in entries { is_well_formed(entry) }
+  claim if succeeds { is_permutation(result.entries(), entries) }
+  claim if succeeds and quotes.check_against_each_other(entries) succeeds {
+    Agenda.new(entries, rules) == result
+  }
+
+  ordered = in_voting_order(entries, rules)
+  for entry in entries { quotes.check_length(entry) }
+  linked_to_parents(ordered)
+}
+
+fn linked_to_parents(ordered: [Entry]) -> Agenda {
+  proved require every entry in ordered {
+    is_well_formed(entry) and not quotes.hides_its_end(entry)
+  }
+
+  proved require has_parents_last(ordered)
+  claim if succeeds {
+    result.entries() == ordered and every each in result.amendments { names_parent(ordered, each) }
+  }
+
   positions = positions_by_id(ordered)
   var amendments = List<Amendment>()
   for at, entry in ordered {
@@ -125,6 +149,13 @@ fn in_voting_order(entries: [Entry], rules: Rules) -> List<Entry> {
     follows_order(result, entries, rules.order) and has_parents_last(result)
   }
 
+  claim if succeeds {
+    every entry in entries { not quotes.hides_its_end(entry) }
+  }
+
+  // This comes before all other checks, since dots that are counted as words would hide where an
+  // entry ends, and look like a misquote.
+  quotes.check_for_dots(entries)
   positions = positions_by_id(entries)
   ranks = ranks_by(entries, rules.order)
   var keys = List<List<Size>>()

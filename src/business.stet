@@ -3,10 +3,11 @@ import cli
 import io
 import ./agenda { Agenda }
 import ./bill { Bill }
-import ./entry { Entry }
+import ./entry { Entry, is_well_formed }
 import ./fit
 import ./lines { BadLine, Problem }
 import ./minutes { Minutes }
+import ./quotes
 import ./rules { Rules, read_rules }
 import ./shorthand
 
@@ -60,23 +61,36 @@ pub type Business {
 fn Business.new(take sheet: Paper, take rules_paper: Paper, take bill: Paper?) -> Business {
   claim if succeeds { (result.bill is none) == (old bill is none) }
 
-  // With a bill or without, the sheet passes all that `order` asks, and gives the same agenda.
+  // With a bill or without, `order` doesn't refuse the sheet, and gets the same agenda from it.
   claim if succeeds {
+    listed = shorthand.read_sheet(result.sheet.text)
     read_rules(result.rules_paper.text) == result.rules
-      and Agenda.new(shorthand.read_sheet(result.sheet.text), result.rules) == result.agenda
+      and (if Agenda.new(listed, result.rules) fails _ { false })
+      and if Agenda.new(listed, result.rules) returns made { made == result.agenda }
   }
 
   rules = in_file(rules_paper.file, () => read_rules(rules_paper.text))
   entries = in_file(sheet.file, () => shorthand.read_sheet(sheet.text))
-  if bill is some(paper) {
-    // The sheet's other mistakes come first, but the bill says which of two quotes is wrong.
-    _ = in_file(sheet.file, () => Agenda.new(entries, rules, compares_words: false))
-    check_against_bill(sheet.file, entries, paper.as_bill())
+  agenda = if bill is some(paper) {
+    agenda_that_fits(sheet.file, entries, rules, paper)
+  } else {
+    in_file(sheet.file, () => Agenda.new(entries, rules))
   }
 
-  // This can refuse even a sheet that fits the bill, if a quote has the bill's own dots.
-  agenda = in_file(sheet.file, () => Agenda.new(entries, rules))
   Business { sheet, rules_paper, bill, agenda, rules }
+}
+
+// The sheet's other mistakes come first, but the bill says which of two different quotes is wrong.
+fn agenda_that_fits(sheet: cli.File, entries: [Entry], rules: Rules, bill: Paper) -> Agenda {
+  proved require every entry in entries { is_well_formed(entry) }
+  claim if succeeds { Agenda.new(entries, rules) == result }
+
+  agenda = in_file(sheet, () => Agenda.for_bill(entries, rules))
+  check_against_bill(sheet, entries, bill.as_bill())
+
+  // This can refuse even a sheet that fits the bill, if a quote has the bill's own dots.
+  in_file(sheet, () => quotes.check_against_each_other(entries))
+  agenda
 }
 
 pub fn Business.read(sheet: cli.File, rules: cli.File, bill: cli.File? = none) -> Business {

@@ -121,12 +121,13 @@ fn is_shortened(quote: [Str], passage: [Str]) -> Bool {
 }
 
 // Amendments to the bill can't disagree about which word stands at a place.
-pub fn check_against_each_other(entries: [Entry], compares_words: Bool) {
+pub fn check_against_each_other(entries: [Entry]) {
   var seen = Map<Position, (Text, Text)>()
   for entry in entries {
     if entry.parent is not none { continue }
+
+    // A quote that's too long would put words at places outside its passage.
     check_length(entry)
-    if not compares_words { continue }
     for (place, word) in placed_words(entry) {
       (first_id, first_word) = seen.get_or_insert(place, (entry.id, word))
       if first_word != word {
@@ -137,7 +138,9 @@ pub fn check_against_each_other(entries: [Entry], compares_words: Bool) {
   }
 }
 
-fn check_length(entry: Entry) {
+// A passage on one line of the bill can't have fewer words than are quoted from it.
+pub fn check_length(entry: Entry) {
+  if entry.parent is not none { return }
   (start, some(end)) = (entry.start, entry.thru) else return
   quoted = entry.affected.words().list().count(word => not is_dots(word))
   if start.shares_line(end) and quoted > end.word - start.word + 1 {

@@ -29,6 +29,13 @@ pub data Entry {
   inserted: Text,  // empty if the entry only strikes
 }
 
+// The position of the last word that the entry names. Without `thru`, the quote is counted along
+// the line that it starts on.
+pub fn Entry.end(self) -> Position {
+  if @thru is some(end) { return end.position() }
+  (@start.page, @start.line, @start.word + @affected.words().count() - 1)
+}
+
 // What the minutes need of an entry, to write it on one line and find it again by its id.
 pub spec fn is_well_formed(entry: Entry) -> Bool {
   is_id(entry.id)

@@ -1,6 +1,6 @@
 // Whether amendments to the bill quote it truly, and what to tell the clerk if they don't.
 import ./bill { Bill }
-import ./entry { Entry, Place, Position }
+import ./entry { Entry, Place }
 import ./quotes { begins_with, is_quote_of }
 import ./span { ends_at }
 
@@ -43,28 +43,15 @@ pub fn locate(entry: Entry, bill: Bill) -> (Size, Size)? {
   }
 
   first = try bill.find(entry.start.position())
-  last = try bill.find(end_of(entry))
+  last = try bill.find(entry.end())
   if last < first { return none }
-  (quote, passage) = (entry.affected.words().list(), bill.words[first..=last])
-  is_right = if entry.thru is none {
-    begins_with(passage, quote)
-  } else {
-    is_quote_of(quote, passage)
-  }
-
-  if is_right { (first, last) } else { none }
-}
-
-// Without `thru`, the quote is counted along the line that it starts on.
-fn end_of(entry: Entry) -> Position {
-  if entry.thru is some(end) { return end.position() }
-  (entry.start.page, entry.start.line, entry.start.word + entry.affected.words().count() - 1)
+  if is_quote_of(entry, bill.words[first..=last]) { (first, last) } else { none }
 }
 
 fn what_it_has(entry: Entry, bill: Bill) -> Text {
   first = bill.find(entry.start.position()) else return "no {entry.start}"
   if entry.thru is some(end) and bill.find(end.position()) is none { return "no {end}" }
-  (page, line, word) = end_of(entry)
+  (page, line, word) = entry.end()
   passage = bill.words[first..bill.count_before((page, line, word + 1))]
   "\"{passage.join(" ")}\" at {entry.start}"
 }

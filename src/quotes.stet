@@ -46,13 +46,10 @@ pub fn check_against_parent(entry: Entry, parent: Entry) {
     fail Problem { message: "{entry.id} names word {end.word}, but {parent.id} doesn't insert one" }
   }
 
-  quote = entry.affected.words().list()
-  is_right = if entry.thru is none {
-    begins_with(inserted[start.word - 1..], quote)
-  } else {
-    start.word <= end.word and is_quote_of(quote, inserted[start.word - 1..end.word])
-  }
-
+  (_, _, last) = entry.end()
+  is_right = start.word <= end.word
+    and last <= inserted.size
+    and is_quote_of(entry, inserted[start.word - 1..last])
   if not is_right {
     fail Problem { message: "{entry.id} misquotes what {parent.id} inserts at word {start.word}" }
   }
@@ -93,8 +90,11 @@ spec fn abridges(quote: [[u8]], passage: [[u8]]) -> Bool {
 
 pub fn begins_with(words: [Str], quote: [Str]) -> Bool { words.first_items(quote.size) == quote }
 
-pub fn is_quote_of(quote: [Str], passage: [Str]) -> Bool {
-  begins_with(passage, quote) or is_shortened(quote, passage)
+// Whether the entry truly quotes the passage from its start to its end. Only with `thru` do dots
+// stand for words left out.
+pub fn is_quote_of(entry: Entry, passage: [Str]) -> Bool {
+  quote = entry.affected.words().list()
+  begins_with(passage, quote) or (entry.thru is not none and is_shortened(quote, passage))
 }
 
 fn is_dots(word: Str) -> Bool { word == "..." or word == "…" }

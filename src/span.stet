@@ -1,5 +1,5 @@
 // The stretch of text that an amendment affects, and how two of them lie.
-import ./entry { Entry, Place }
+import ./entry { Entry, Place, Position }
 import ./lines { Problem }
 
 // A page, a line and a slot. Word n has slot 2n, and the gap after it has slot 2n + 1. So an
@@ -21,10 +21,7 @@ pub fn Span.of_entry(entry: Entry) -> Span {
     }
   }
 
-  start = entry.start
-  first = point(start)
-  last_quoted = (first.0, first.1, 2 * (start.word + entry.affected.words().count() - 1))
-  last = entry.thru.map(place => point(place)) else last_quoted
+  (first, last) = (point(entry.start.position()), point(entry.end()))
   if last < first { fail Problem { message: "{entry.id} ends before it starts" } }
 
   gap = (last.0, last.1, last.2 + 1)
@@ -84,7 +81,7 @@ pub spec fn ends_of(entry: Entry) -> ((Int, Int, Int), (Int, Int, Int)) {
   ((first.page, first.line, 2 * first.number), (last.page, last.line, 2 * last.number))
 }
 
-fn point(place: Place) -> Point { (place.page, place.line, 2 * place.word) }
+fn point(position: Position) -> Point { (position.0, position.1, 2 * position.2) }
 
 // As a key, this sorts later points first.
 pub fn negated(at: Point) -> Point { (-at.0, -at.1, -at.2) }

@@ -2,9 +2,11 @@
 import ./entry { Entry, Place, Position }
 import ./lines { Problem }
 
-// A page, a line and a slot. Word n has slot 2n, and the gap after it has slot 2n + 1. So an
-// insertion is inside a struck passage only if the words on both sides of it are.
-pub type Point = (Int, Int, Int)
+// Word n of a line has slot 2n, and the gap after it has slot 2n + 1. So an insertion is inside a
+// struck passage only if the words on both sides of it are.
+pub data Point { page: Int, line: Int, slot: Int }
+
+Point is Ordered
 
 pub data Span { first: Point, last: Point } where first <= last
 
@@ -17,14 +19,15 @@ pub fn Span.of_entry(entry: Entry) -> Span {
   // A strike covers the words that the entry names, and no others. An insertion covers none.
   claim if succeeds {
     every word: Place {
-      covers(result, (word.page, word.line, 2 * word.word)) == strikes(entry, word)
+      covers(result, Point { page: word.page, line: word.line, slot: 2 * word.word })
+        == strikes(entry, word)
     }
   }
 
   (first, last) = (point(entry.start.position()), point(entry.end()))
   if last < first { fail Problem { message: "{entry.id} ends before it starts" } }
 
-  gap = (last.0, last.1, last.2 + 1)
+  gap = Point { ..last, slot: last.slot + 1 }
   match entry.action {
     :strike => Span { first, last }
     :after => Span { first: gap, last: gap }
@@ -60,11 +63,11 @@ pub spec fn strikes(entry: Entry, place: Place) -> Bool {
 pub spec fn ends_at(entry: Entry, place: Place) -> Bool { last_named(entry) == word_at(place) }
 
 spec fn is_on(at: Point, word: Word) -> Bool {
-  at.0 == word.page and at.1 == word.line and at.2 == 2 * word.number
+  at.page == word.page and at.line == word.line and at.slot == 2 * word.number
 }
 
 spec fn is_just_after(at: Point, word: Word) -> Bool {
-  at.0 == word.page and at.1 == word.line and at.2 == 2 * word.number + 1
+  at.page == word.page and at.line == word.line and at.slot == 2 * word.number + 1
 }
 
 pub spec fn is_span_of(span: Span, entry: Entry) -> Bool {
@@ -74,19 +77,25 @@ pub spec fn is_span_of(span: Span, entry: Entry) -> Bool {
   }
 }
 
-pub spec fn ends_of(entry: Entry) -> ((Int, Int, Int), (Int, Int, Int)) {
+pub spec fn ends_of(entry: Entry) -> (Point, Point) {
   (first, last) = (first_named(entry), last_named(entry))
-  gap = (last.page, last.line, 2 * last.number + 1)
+  gap = Point { page: last.page, line: last.line, slot: 2 * last.number + 1 }
   if entry.action == :after { return (gap, gap) }
-  ((first.page, first.line, 2 * first.number), (last.page, last.line, 2 * last.number))
+  (
+    Point { page: first.page, line: first.line, slot: 2 * first.number },
+    Point { page: last.page, line: last.line, slot: 2 * last.number },
+  )
 }
 
-fn point(position: Position) -> Point { (position.0, position.1, 2 * position.2) }
+fn point(position: Position) -> Point {
+  (page, line, word) = position
+  Point { page, line, slot: 2 * word }
+}
 
 // As a key, this sorts later points first.
-pub fn negated(at: Point) -> Point { (-at.0, -at.1, -at.2) }
+pub fn negated(at: Point) -> Point { Point { page: -at.page, line: -at.line, slot: -at.slot } }
 
-pub fn Span.is_gap(self) -> Bool { @first.2 % 2 == 1 }
+pub fn Span.is_gap(self) -> Bool { @first.slot % 2 == 1 }
 
 // Sitting's claims speak of spans. This says what they mean for the entries on the sheet.
 pub proof fn spans_follow_the_sheet(a: Entry, a_span: Span, b: Entry, b_span: Span) {
@@ -113,7 +122,7 @@ pub proof fn spans_follow_the_sheet(a: Entry, a_span: Span, b: Entry, b_span: Sp
 }
 
 // For a span within one line, the slice of that line's words that it strikes. A gap's is empty.
-pub fn Span.word_range(self) -> (Int, Int) { ((@first.2 - 1) / 2, @last.2 / 2) }
+pub fn Span.word_range(self) -> (Int, Int) { ((@first.slot - 1) / 2, @last.slot / 2) }
 
 pub spec fn covers(span: Span, at: Point) -> Bool { span.first <= at and at <= span.last }
 

@@ -1,4 +1,5 @@
 import ./shorthand
+import ./span { Point }
 
 fn after_adopting(written: [Str]) -> Text {
   var changes = List<Change>()
@@ -31,7 +32,7 @@ test "insertions at one place follow each other, and a wider change replaces wha
 test "a great many changes are applied without comparing each with every other" {
   count = 200_000
   changes = List.filled_by(count, at => {
-    word = (1, 1, 2 * (count - at))
+    word = Point { page: 1, line: 1, slot: 2 * (count - at) }
     Change { span: Span { first: word, last: word }, wording: "x" }
   })
 

@@ -9,16 +9,11 @@ import ./sitting { Decision, Reason, Sitting, encloses }
 
 // Lists the amendments in voting order, each with those that it overlaps as the sheet has them.
 pub fn voting_order(agenda: Agenda) -> List<Text> {
-  // Wordings get numbers, since long ones would be slow to compare for every pair.
-  var numbers = Map<Text, Size>(), wordings = List<Size>()
-  for at, each in agenda.amendments {
-    wordings.push(numbers.get_or_insert(each.entry.inserted, at))
-  }
-
+  numbers = wording_numbers(agenda)
   var printed = List<Text>()
   for at, own in agenda.amendments {
     printed.push("{at + 1}. {own.entry.id}: {motion(own.entry, own.entry.inserted)}")
-    for kind, ids in related(agenda, wordings, at) {
+    for kind, ids in related(agenda, numbers, at) {
       printed.push("   {kind.phrase} {ids.join(", ")}")
     }
   }
@@ -26,12 +21,24 @@ pub fn voting_order(agenda: Agenda) -> List<Text> {
   printed
 }
 
-fn related(agenda: Agenda, wordings: [Size], at: Size) -> Map<Relation, List<Text>> {
+// Gives amendments the same number exactly when they insert the same words, since long wordings
+// would be slow to compare for every pair. Hashes, as in Sitting, wouldn't do: equal ones prove
+// nothing, so the words would still be read for every pair of copies, and `order` lists them all.
+fn wording_numbers(agenda: Agenda) -> List<Size> {
+  var first_with = Map<Text, Size>(), numbers = List<Size>()
+  for at, each in agenda.amendments {
+    numbers.push(first_with.get_or_insert(each.entry.inserted, at))
+  }
+
+  numbers
+}
+
+fn related(agenda: Agenda, numbers: [Size], at: Size) -> Map<Relation, List<Text>> {
   own = agenda.amendments[at]
   var ids = Map<Relation, List<Text>>()
   for other_at, other in agenda.amendments {
     if other_at == at or other.parent != own.parent { continue }
-    is_same_wording = wordings[at] == wordings[other_at]
+    is_same_wording = numbers[at] == numbers[other_at]
     kind = Relation.between(own.span, other.span, is_same_wording) else continue
     ids.get_or_insert(kind, []).push(other.entry.id)
   }

@@ -31,8 +31,12 @@ pub type Sitting {
   pub readonly rules: Rules,
   pub readonly decisions: List<Decision>,
   pub readonly standings: List<Standing>,  // one for each amendment in the agenda
-  pub readonly wordings: List<Text>,  // what each inserts, with the amendments adopted to it
-  hashes: List<u64>,  // of the wordings, to tell long ones apart without reading them
+  pub readonly wordings: List<Text>,       // what each inserts, with the amendments adopted to it
+
+  // These tell long wordings apart without reading them. `order` numbers its wordings instead, but
+  // here they change with each adoption, and a hash is renewed without looking at any other. Equal
+  // hashes still have the words read, but that's rare, since a copy falls once it's found.
+  hashes: List<u64>,
 }
   // Each amendment has exactly one standing.
   claim @standings.size == @agenda.amendments.size and @wordings.size == @standings.size

@@ -131,6 +131,11 @@ fn Model.enter(edit self, at: Size, outcome: Outcome) {
 
 fn pick<T: Copy>(edit rng: Rng, choices: [T]) -> T { choices[rng.below(choices.size)] }
 
+// Votes are commoner than withdrawals, which make little fall.
+fn random_outcome(edit rng: Rng) -> Outcome {
+  pick(edit rng, [Outcome.adopted, :adopted, :rejected, :rejected, :withdrawn])
+}
+
 // Later lines and pages start with lower numbers, and 10 would sort before 9 as text.
 const bill_places: List<Text> = [
   "p9 l9 w1", "p9 l9 w2", "p9 l9 w3", "p9 l10 w1", "p10 l1 w1", "p10 l1 w2",
@@ -291,7 +296,7 @@ fn run_sitting(seed: u64) -> List<Text> {
 
     // Some results are for any amendment at all, which may have to be refused.
     draft = if rng.below(3) == 0 { rng.below(drafts.size) } else { next_draft }
-    outcome = pick(edit rng, [Outcome.adopted, :adopted, :rejected, :rejected, :withdrawn])
+    outcome = random_outcome(edit rng)
     at = position(sitting, draft)
     if model.allows(draft, outcome) {
       sitting.record(at, outcome)
@@ -379,12 +384,13 @@ test "if a shortened passage of the bill loses its `thru`, that's the complaint"
   }
 }
 
-// The same results, as if the late amendment had been on the sheet all along.
-fn Model.with_late(self, late: Draft) -> Model? {
+// The same results, as if the late amendment had been on the sheet all along. They stop before the
+// first one that it would have ruled out.
+fn Model.with_late(self, late: Draft) -> Model {
   drafts = @drafts + [late]
   var again = Model { drafts, rules: @rules, fates: drafts.map(_ => "pending") }
   for (at, outcome) in @results {
-    if not again.allows(at, outcome) { return none }
+    if not again.allows(at, outcome) { break }
     again.enter(at, outcome)
   }
 
@@ -393,17 +399,10 @@ fn Model.with_late(self, late: Draft) -> Model? {
 
 // The refusal has to name the first vote that the late amendment would have held up, and an
 // amendment that was waiting for it. Both of the ways out that it offers have to work.
-fn expect_a_way_out(model: Model, late: Draft, text: Str) {
-  drafts = model.drafts + [late]
-  var again = Model { drafts, rules: model.rules, fates: drafts.map(_ => "pending") }
-  for (at, outcome) in model.results {
-    if not again.allows(at, outcome) { break }
-    again.enter(at, outcome)
-  }
-
+fn expect_a_way_out(model: Model, again: Model, text: Str) {
   (voted, _) = model.results[again.results.size]
   waiting = again.voting_order(voted)
-      .first_where(at => drafts[at].parent == voted and again.fates[at] == "pending")
+      .first_where(at => again.drafts[at].parent == voted and again.fates[at] == "pending")
     else panic("nothing holds up A{voted}")
 
   earlier = text.lines()[..=again.results.size]
@@ -417,7 +416,7 @@ fn expect_a_way_out(model: Model, late: Draft, text: Str) {
     return
   }
 
-  panic("accepted {late.written}")
+  panic("accepted a late amendment, though A{waiting} holds up A{voted}")
 }
 
 // Adds an amendment partway through a sitting. Returns what that did, as in "identical to pending".
@@ -427,15 +426,15 @@ fn run_late_amendment(seed: u64) -> List<Text> {
   var minutes = Minutes.read(model.agenda(), model.rules, "")
   for _ in 0..=rng.below(6) {
     next = model.voting_order(none).first_where(at => model.fates[at] == "pending") else break
-    outcome = pick(edit rng, [Outcome.adopted, :adopted, :rejected, :rejected, :withdrawn])
+    outcome = random_outcome(edit rng)
     _ = minutes.enter("A{next} {outcome.name}")
     model.enter(next, outcome)
   }
 
-  late = random_draft(edit rng, model.drafts)
-  agenda = Model { ..model, drafts: model.drafts + [late] }.agenda()
-  again = model.with_late(late) else {
-    expect_a_way_out(model, late, minutes.text)
+  again = model.with_late(random_draft(edit rng, model.drafts))
+  agenda = again.agenda()
+  if again.results.size < model.results.size {
+    expect_a_way_out(model, again, minutes.text)
     return ["refused"]
   }
 
@@ -467,7 +466,8 @@ test "in a thousand fixed sittings, a late amendment revives only what fell as i
   expect effects.keys().sorted() == ["identical revived", "refused"]
 }
 
-// The ticket's rules for a bloc, and NOTES.md's: each has to be ready for its result in its turn.
+// A bloc names pending amendments once each, and a vote includes the next question. They're decided
+// in voting order, and each has to be ready for its result in its turn.
 fn Model.after_bloc(self, named: [Size], outcome: Outcome) -> Model? {
   waiting = @voting_order(none).filter(at => @fates[at] == "pending")
   bloc = waiting.filter(at => named.has(at))
@@ -503,7 +503,7 @@ fn run_blocs(seed: u64) -> List<Text> {
   while model.fates.has("pending") {
     waiting = order.filter(at => model.fates[at] == "pending")
     named = random_bloc(edit rng, model, waiting)
-    outcome = pick(edit rng, [Outcome.adopted, :adopted, :rejected, :rejected, :withdrawn])
+    outcome = random_outcome(edit rng)
     typed = "{named.map(at => "A{at}").join(" ")} {outcome.name}"
     (before, expected) = (copy minutes, model.after_bloc(named, outcome))
     changed = minutes.enter(typed) catch problem {

@@ -1,6 +1,6 @@
 #!/bin/sh
-# A long wording may cost time for each amendment that has it, but not for each pair of them, however
-# they lie and whatever becomes of them. Each command here takes a few seconds, or else a minute.
+# In a sitting, a long wording may cost time for each amendment that has it, but not for each pair of
+# them, however they lie and whatever becomes of them. Each command takes seconds, or else a minute.
 set -eu
 cp "$(dirname "$0")/../example/rules.txt" rules
 
@@ -19,12 +19,17 @@ write("amended", 20000, lambda n: f'p1 l1 w1 after "the" insert "{half * 4}"' if
     else f'to A{n - 1} p1 l1 w600 after "clause" insert "{n:05}"')
 write("children", 20000, lambda n: 'p1 l1 w1 after "the" insert "x"' if n == 1
     else f'to A1 p1 l1 w1 strike "x" insert "{half}{half}{n:05}"')
-
-# `order` prints every pair of these, so they're fewer and longer.
-write("copies", 4000, lambda n: f'p1 l1 w1 after "the" insert "{half * 20}{n % 2}"')
 END
 
 ulimit -t 20
+
+# Rivals that differ only in their last word, rejected as a bloc and then read back.
+{ seq 20000 | sed 's/.*/A& decided: rejected in decision &/'; echo 'No question remains.'; } > expected
+echo $(seq -f A%g 20000) rejected | "$PROGRAM" vote insertions rules minutes > out
+tail -n +3 out | cmp expected -
+"$PROGRAM" status insertions rules minutes | cmp expected -
+
+# Each shape as one bloc.
 for run in insertions:adopted strikes:rejected amended:adopted children:rejected; do
   echo "$run"
   shape=${run%:*} outcome=${run#*:}
@@ -32,5 +37,3 @@ for run in insertions:adopted strikes:rejected amended:adopted children:rejected
   test "$(grep -c " decided: $outcome" out)" = 20000
   rm "$shape" "$shape.minutes"
 done
-
-test "$("$PROGRAM" order copies rules | grep -c 'is identical to')" = 4000

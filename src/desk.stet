@@ -139,6 +139,13 @@ fn Desk.add_result(edit self, saved: [u8]?, typed: Str, put: Question?, seen: St
 
 // Works the sitting out again, if the saved minutes, the sheet or the rules have changed.
 fn Desk.catch_up_with(edit self, saved: [u8]) {
+  claim if succeeds { @minutes.text == saved }
+  claim if succeeds {
+    @minutes.sitting.agenda == @business.agenda and @minutes.sitting.rules == @business.rules
+  }
+
+  claim @corrections.follows(old @corrections)
+
   text = saved.utf8() else fail io.error(@file.path(), :not_utf8)
   is_current = text == @minutes.text
     and @minutes.sitting.agenda == @business.agenda

@@ -1,49 +1,142 @@
 # Amendment Voting Sheet Reader
 
-Reads a chamber's amendment sheet, works out the voting order, and finds nested, identical and
-competing proposals. As a clerk enters results, it prints the next question and explains which
-amendments no longer need a vote. Given the bill, it checks the sheet against it, and prints the bill
-as amended. It replaces the reader in python/amendment_sheet.py, and calls that module to check that
-the two agree.
+This program is for the clerks at a chamber's voting desk. It reads their sheet of amendments to a bill,
+works out the order of the votes, and finds the proposals that are nested, identical or competing. As a
+clerk enters each result, it prints the next question and explains which amendments no longer need a
+vote. It can also check the sheet against the bill, and print the bill as amended.
 
-## Running it
-Build it with `stet build`, which needs Python 3.11 or later and a C compiler. That writes tmp/main,
-and tmp/main.foreign, which has to stay beside it.
+It replaces the reader in python/amendment_sheet.py, and calls that module to check that the two agree.
 
-    tmp/main compare example/sheet.txt
-    tmp/main order example/sheet.txt example/rules.txt
-    tmp/main check example/sheet.txt example/rules.txt example/bill.txt
-    printf 'A2 adopted\nA1 adopted\n' | tmp/main vote example/sheet.txt example/rules.txt tmp/minutes.txt
-    tmp/main status example/sheet.txt example/rules.txt tmp/minutes.txt
-    tmp/main engross example/sheet.txt example/rules.txt tmp/minutes.txt example/bill.txt
+## Running a sitting
+Build the program with `stet build`, which needs Python 3.11 or later and a C compiler. That writes
+tmp/main, and tmp/main.foreign, which has to stay beside it. Then type the lines below that begin with
+`$`, in the project's top folder. The other lines are what you'll see.
 
-- `compare` reads the sheet with both readers and names each field that differs. It also checks that
-  the new reader understands what the Python module writes.
-- `order` lists the amendments in voting order, each with those that it overlaps. It compares them as
-  the sheet has them, so two that it calls identical may yet be amended apart.
-- `check` lists the entries that misquote the bill.
-- `vote` takes results as they're typed, one to a line: one or more ids, and `adopted`, `rejected` or
-  `withdrawn`. A vote has to include the next question, but any pending amendment may be withdrawn.
-  Ctrl-D stops it, and running it again carries on. Several desks may share the minutes. If the
-  bill is named after the minutes, an entry that misquotes it is a mistake in the sheet.
-- `status` lists every amendment as pending, decided, withdrawn or fallen.
-- `engross` prints the bill as amended so far.
+**1. Write the sheet.** It has an entry for each amendment, which gives its id, the page, line and word
+where it starts, and what it does. Here A2 is an amendment to A1, and A7 is one to A6.
 
-The `vote` above ends with:
+    $ cat example/sheet.txt
+    # Clean Water Bill, committee stage
+    A1 p3 l12 w4 strike "thirty days" insert "sixty days"
+    A2 to A1 p3 l12 w1 strike "sixty" insert "ninety"
+    A3 p3 l12 w4 strike "thirty days" insert "ninety days"
+    A4 p3 l12 w4 strike "thirty days" insert "one year"
+    A5 p4 l1 w1 thru p4 l6 w9 strike "The Minister ... by order."
+    A6 p4 l1 w2 after "Minister" insert "or an inspector"
+    A7 to A6 p4 l1 w3 after "inspector" insert "of rivers"
 
+You also need the chamber's rules, and the bill with its page and line numbers.
+
+    $ cat example/rules.txt
+    # An example only. Each chamber supplies its own.
+    max_degree = 2
+    order = wider_first
+    identical_to_rejected = falls
+    wider_than_adopted = stands
+    rival_insertion = stands
+    $ cat example/bill.txt
+    # Clean Water Bill, an extract
+    p3 l11 An owner who releases "trade waste" shall
+    p3 l12 give notice within thirty days of the
+    p3 l13 discharge to the river board.
+
+    p4 l1 The Minister may
+    p4 l2 extend the time
+    p4 l6 for giving notice, in any one case, by order.
+
+**2. Check the sheet.** `compare` reads it with both the old reader and the new one. `check` makes sure
+that each entry quotes the bill truly.
+
+    $ tmp/main compare example/sheet.txt
+    Both readers agree on 7 entries.
+    $ tmp/main check example/sheet.txt example/rules.txt example/bill.txt
+    The sheet fits the bill.
+
+**3. List the voting order.** An amendment to an amendment comes before its parent.
+
+    $ tmp/main order example/sheet.txt example/rules.txt
+    1. A2: in A1, word 1, strike "sixty" and insert "ninety"
+    2. A1: page 3, line 12, word 4, strike "thirty days" and insert "sixty days"
+       competes with A3, A4
+    3. A3: page 3, line 12, word 4, strike "thirty days" and insert "ninety days"
+       competes with A1, A4
+    4. A4: page 3, line 12, word 4, strike "thirty days" and insert "one year"
+       competes with A1, A3
+    5. A5: page 4, line 1, word 1 through page 4, line 6, word 9, strike "The Minister ... by order."
+       contains A6
+    6. A7: in A6, word 3, after "inspector" insert "of rivers"
+    7. A6: page 4, line 1, word 2, after "Minister" insert "or an inspector"
+       is nested in A5
+
+**4. Enter the results.** `vote` opens a *desk*, which puts each question and saves each result in a
+file of *minutes*. It carries on from any minutes that exist, so this example first removes those of an
+earlier try. In a real sitting, keep the minutes, leave out the `printf`, and type each result as it's
+declared.
+
+    $ rm -f tmp/minutes.txt
+    $ printf 'A2 adopted\nA1 adopted\nA5 adopted\n' | tmp/main vote example/sheet.txt example/rules.txt tmp/minutes.txt
+    The minutes have 0 decisions.
+    Next question: A2: in A1, word 1, strike "sixty" and insert "ninety"
+    A2 decided: adopted in decision 1
+    Next question: A1 as amended: page 3, line 12, word 4, strike "thirty days" and insert "ninety days"
     A1 decided: adopted in decision 2
     A3 fallen: it is identical to A1 as amended, which was adopted in decision 2
     A4 fallen: it competes with A1, which was adopted in decision 2
     Next question: A5: page 4, line 1, word 1 through page 4, line 6, word 9, strike "The Minister ... by order."
+    A5 decided: adopted in decision 3
+    A7 fallen: it amends A6, which fell when A5 was adopted in decision 3
+    A6 fallen: it is nested in A5, which was adopted in decision 3
+    No question remains.
 
-The minutes are plain text. To take back the last result, delete its line, or each of a bloc's lines. If
-an amendment reaches the sheet after its parent's vote, take it off again, or take back that vote and
-any after it.
+**5. See where each amendment stands.** You can do this at any time once there are minutes.
+
+    $ tmp/main status example/sheet.txt example/rules.txt tmp/minutes.txt
+    A2 decided: adopted in decision 1
+    A1 decided: adopted in decision 2
+    A3 fallen: it is identical to A1 as amended, which was adopted in decision 2
+    A4 fallen: it competes with A1, which was adopted in decision 2
+    A5 decided: adopted in decision 3
+    A7 fallen: it amends A6, which fell when A5 was adopted in decision 3
+    A6 fallen: it is nested in A5, which was adopted in decision 3
+    No question remains.
+
+**6. Engross the bill,** which means to print it as amended. A5 has emptied the lines of page 4.
+
+    $ tmp/main engross example/sheet.txt example/rules.txt tmp/minutes.txt example/bill.txt
+    # Decisions: 3. Pending: 0.
+    p3 l11 An owner who releases "trade waste" shall
+    p3 l12 give notice within ninety days of the
+    p3 l13 discharge to the river board.
+    p4 l1
+    p4 l2
+    p4 l6
+
+## The commands
+| Command | What it does |
+|-|-|
+| `compare SHEET` | Names each field on which the two readers differ. It also checks that the new reader understands what the Python module writes. |
+| `check SHEET RULES BILL` | Lists the entries that misquote the bill. |
+| `order SHEET RULES` | Lists the amendments in voting order, each with those that it overlaps. |
+| `vote SHEET RULES MINUTES [BILL]` | Takes results as they're typed. If it's given the bill, an entry that misquotes it is a mistake in the sheet. |
+| `status SHEET RULES MINUTES` | Lists every amendment as pending, decided, withdrawn or fallen. |
+| `engross SHEET RULES MINUTES BILL [--marked]` | Prints the bill as amended so far. |
 
 The exit code is 1 if a result was refused, the readers differ or `check` finds a wrong entry. It's 2
 for a bad file or command line, or if the minutes or the output can't be written.
 
-## Results en bloc
+## At the desk
+Type one result to a line: one or more ids, and then `adopted`, `rejected` or `withdrawn`. A vote has to
+include the next question, but any pending amendment may be withdrawn. Ctrl-D closes the desk, and
+running `vote` again carries on. Several desks may share the minutes.
+
+The minutes are plain text, with a heading and then a line for each decision. To take back the last
+result, delete its line, or each of a bloc's lines.
+
+Late amendments may be added to the sheet during a sitting, and count as if they had always been there.
+If one reaches the sheet after its parent's vote, take it off again, or take back that vote and any
+after it.
+
+### Results en bloc
 A line such as `G3 G1 G2 adopted` gives one result to several pending amendments, wherever they stand in
 the order. They're recorded in voting order, each with its own decision and its own line of the minutes,
 and others fall by each decision as usual. The desk prints the bloc's lines, then those of the amendments
@@ -55,7 +148,10 @@ A bloc is recorded whole or not at all. It's refused if:
 - It would vote on an amendment while an amendment to that one is still pending. Decide that first, or
   name it in the bloc too. If they're adopted together, the parent is adopted as amended.
 
-## Changes under an open desk
+### Changes under an open desk
+A desk reads the sheet, the rules, any bill and the minutes again for each result. If one of them has a
+mistake, the desk stops without recording that result.
+
 A vote is refused once if it names an amendment whose place or words have been corrected since the desk
 first read its entry. Each gets a line, in voting order. The first form is for the question on the screen:
 
@@ -101,7 +197,7 @@ Each line is an entry. In every file, blank lines and lines that begin with # ar
 An amendment to an amendment always comes before its parent. Among amendments to the same text, an
 adoption drops those that are *identical* to it, *nested* in the words that it strikes, or *competing*
 for some of those words. An amendment also falls if its parent falls or is withdrawn. The chamber
-supplies the rest, as in example/rules.txt:
+supplies the other five rules, none of which has a default:
 
 | Rule | Values | What it decides |
 |-|-|-|

@@ -160,7 +160,6 @@ first read its entry. Each gets a line, in voting order. The first form is for t
 
 Typed again, the vote is taken. There's no warning if the desk, on recording a vote, has since put the
 amendment as corrected. A withdrawal needs no warning, and neither it nor another refusal uses one up.
-**A desk can't notice a correction made before it read the entry,** as when it's opened afterward.
 
 If the minutes no longer have a decision's line that the desk has seen, the next result is refused once,
 whatever it is, and ahead of any other refusal. The desk puts the question as the minutes now stand, and
@@ -186,12 +185,8 @@ Each line is an entry. In every file, blank lines and lines that begin with # ar
   does an `after` that has dots: quote only the words just before the insertion. Dots are `...`, `…` or
   `. . .` anywhere in the affected words, even joined to a word. So a bill's own dots can be struck only
   by using `thru`, and can't be quoted in an `after`.
-- **A missing `thru` can't be noticed in a quote without dots,** unless the bill is given and the quote
-  runs past the end of its line. The entry then strikes just as many words as it quotes.
 - A word is whatever stands between spaces, with its punctuation. Inside quotes, `""` is a quote.
-- Words are compared byte for byte. **Straight and curly apostrophes differ,** so a proposal to insert
-  `Minister's` isn't identical to one to insert `Minister’s`, and both may be put. The same goes for
-  two encodings of an accent.
+- Words are compared byte for byte.
 
 ## The rules
 An amendment to an amendment always comes before its parent. Among amendments to the same text, an
@@ -230,11 +225,6 @@ without `thru`, as many words as are quoted, up to the line's end. `; try` is ad
 `thru`, and its words stand in a row at exactly one place that starts on its page. For a strike they
 may cross lines and pages, and for an `after` only places within one line count.
 
-**A bill's own dots can have a true sheet refused.** Given `p1 l1 Pay ... $5 a day`, a strike of the
-whole line may stop short at `Pay ... $5`. `order` takes those dots for words left out, puts `$5` at
-word 5, and so refuses another entry that rightly quotes `day` there. `check` refuses that sheet as
-`order` does, with exit code 2. Quoting the passage to its last word mends it.
-
 `engross` prints how many decisions the minutes have and how many amendments are pending, as a comment,
 and then every line of the bill, even if it's been emptied. So its output is itself a bill.
 
@@ -245,15 +235,62 @@ and then every line of the bill, even if it's been emptied. So its output is its
 - It refuses what `status` refuses, and a bill against which an adopted amendment is wrong, even a
   replaced one. Other wrong entries don't stop it.
 - It refuses a bill that has one of its own headings, on any line, if that counts a decision or more. Give
-  it the original bill, or delete that line to begin a new stage. **Only the heading gives it away:**
-  without one, an insertion is made a second time. `check` and `vote` take such a bill.
+  it the original bill, or delete that line to begin a new stage. `check` and `vote` take such a
+  bill.
 - `--marked` keeps struck words in brackets, on each line that has any, and puts inserted words in
   braces, after the first bracket: `within [A1: thirty days] {A1: ninety days} of the`.
 
-## How sure it is
-**Proved,** for any sheet, rules and results. A bloc counts as its decisions, one after another.
+## Limits that a clerk could meet
+**Nothing warns of these mistakes:**
+- **A bill or a sheet that's cut short** is read as if it were whole, so long as what's left is valid.
+  `engross` then prints a short bill, and an entry that has lost its `insert` becomes a bare strike.
+- **A pending entry that's deleted** from the sheet is never put. Nor is one that's numbered `#4`, since
+  that line is a comment. At the prompt, `#A2 adopted` is a comment too.
+- **Minutes under a mistyped name** begin a second sitting. The only sign is
+  `The minutes have 0 decisions.`
+- **Minutes that are shared by a hard link** part at the first result, which goes only to the name that
+  the desk was given. A symbolic link works.
+- **Minutes that have lost whole lines** look like results taken back, except to an open desk that saw
+  those lines. The minutes don't mark a bloc, so losing some of its lines takes back only those.
+- **A wrong `thru` on a quote that stops short** passes `check`, if the bill has that place and the
+  quote fits before it. End the quote with the passage's last word, as in `The Minister ... by order.`
+- **A wrong place or a missing `thru`** can hide an overlap if the bill isn't given, so that one word is
+  amended twice. Without `thru`, an entry strikes just as many words as it quotes. The bill shows that
+  `thru` is missing only if the quote runs past the end of its line.
+- **A correction that was made before a desk read the entry** gets no warning, as when the desk is
+  opened afterward.
+- **The wrong bill** is engrossed if the adopted amendments fit it, since the minutes don't record the
+  bill. Only its heading gives an engrossed bill away, and without that an insertion is made again.
 
-Of the sheet:
+**These may be a surprise:**
+- **Only `status` says that a late amendment fell at once,** by an earlier decision. The desk doesn't.
+- **Straight and curly apostrophes differ,** so a proposal to insert `Minister's` isn't identical to one
+  to insert `Minister’s`, and both may be put. The same goes for two encodings of an accent.
+- **`order` compares amendments as the sheet has them,** so two that it calls identical may yet be
+  amended apart.
+- **A bloc that rejects two copies is refused** if `identical_to_rejected` is `falls`, since the second
+  would fall before its turn. Leave that one out.
+- **A bill's own dots can have a true sheet refused.** Given `p1 l1 Pay ... $5 a day`, a strike of the
+  whole line may stop short at `Pay ... $5`. `order` takes those dots for words left out, puts `$5` at
+  word 5, and so refuses another entry that rightly quotes `day` there. `check` refuses that sheet as
+  `order` does, with exit code 2. Quoting the passage to its last word mends it.
+
+**Very large sheets take time.** With 20,000 amendments, `order`, `status`, `engross` and one bloc of
+them all each took between 2.5 and 5 seconds when measured. That time grows with the square of the
+sheet's size. These shapes are slower:
+- If 20,000 amendments each strike from some word to the end of a bill of 400,000 words, with dots,
+  `check` takes up to a minute. One quote that has dots, or is wrong, takes time for each of its words
+  times each of its passage's.
+- If one amendment inserts a whole new bill of that size, and 5,000 amendments to it are adopted,
+  `status` takes 30 to 45 seconds.
+- If 20,000 amendments all compete for one word, `order` prints 3 GB, and needs 9 GB of memory and about
+  half a minute.
+
+## What is proved
+The compiler proves each of these for any sheet, rules and results. A bloc counts as its decisions, one
+after another.
+
+About the sheet:
 - An amendment affects just the words that its place and its quote, or its `thru`, name.
 - The voting order has each entry exactly once, before the parent that it names. Amendments to the same
   text are in the order that the rules give, and ties are as on the sheet.
@@ -261,83 +298,91 @@ Of the sheet:
 - A sheet on which an amendment to the bill has dots and no `thru` is refused, so no question or result
   comes from it. That check refuses no other sheet.
 
-Of the sitting:
+About the sitting:
 - No amendment is voted on while an amendment to it is pending, and none is decided twice.
 - Every fall points to a recorded decision, and its reason is true and allowed by the rules.
 - After an adoption, nothing that overlaps it stays pending or is voted on, unless `wider_than_adopted`
   or `rival_insertion` lets it stand.
 - No proposal is voted on twice, except a rejected one when `identical_to_rejected` is `stands`. One that
   would repeat a vote falls, but never as identical while an amendment to it is pending.
-- As long as anything is pending, there's a next question that's ready for a vote. That it's the first
-  one pending in the voting order is only tested.
+- As long as anything is pending, there's a next question that's ready for a vote.
+- A proposal's wording is the sheet's own until an amendment to it is adopted, and is fixed once it's
+  voted on. Each wording and each question fits on one line.
 - `status` prints one line for each amendment, with where it stands. A line that isn't pending names
   the right decision, outcome, amendment and relation.
 
-Of the desk:
-- A result is refused, and changes nothing, if it has one of the faults under "Results en bloc". One
-  without them can always be added to the minutes. That the desk makes no needless refusal of its own
-  is only tested.
+About the desk:
+- A result that has one of the faults under "Results en bloc" can't be added to the minutes, and leaves
+  them as they were. Any other that the desk passes on to them is added.
 - A result that's taken adds one decision for each id, in voting order, and no others. The minutes keep
   all that they held. Read back with the same sheet and rules, they give the very same sitting.
 - A vote on the question that a desk remembers putting is recorded in those very words, or not at all.
-  That it always remembers the one on its screen is only tested.
 - A desk owes a warning for each entry that differs from when it last read it, and records no vote on
   that amendment while it does. A refusal for another reason never uses the warning up, and the warning
-  has the new words, unless they're the next question. That they're printed, and that a withdrawal
-  doesn't use it up, is only tested.
+  has the new words, unless they're the next question.
 - `vote` announces a result only once it's saved. It then prints a line for each of its amendments, and
   one for each that it dropped, both in voting order, and the next question.
 - A desk that has seen the minutes announces no result if their file is missing, or has lost a decision
-  since the desk last read or saved it. That it then names each one is only tested.
+  since the desk last read or saved it.
 
-Of the bill:
-- A sheet passes `check` only if no entry is wrong and `order` accepts it. The list of wrong entries has
-  just those that are wrong, in order. The rest of each line, after its id, is only tested.
+About the bill:
+- A sheet passes `check` only if no entry is wrong and `order` doesn't refuse it. The list of wrong
+  entries has the ids of just those that are wrong, in order.
 - A desk that has the bill works from no sheet with a wrong entry, going by the bill as it last read it.
 - `engross` succeeds only if no adopted amendment is wrong. Without `--marked`, each line of the bill
   is printed word for word as the rules above say. Each adopted amendment that wasn't replaced is
   applied exactly once, none of them strikes another's words, and every other word stays where it was.
-- `engross` prints nothing from a bill in which any line reads as a heading that counts a decision.
-  Telling such a line from others is only tested.
+- `engross` prints nothing until it has looked at every line of the bill, and has recognized none as its
+  own heading with a decision counted.
 - `check` and `engross` change no file.
 
-**Where the proofs stop.**
-- They don't rule out a crash. They trust the standard library to save a file whole, and to make desks
-  take turns.
-- They go by the files as they were read. A bill that has lost whole lines may still be accepted, and so
-  may minutes, except by a desk that saw those lines. Without the bill, a wrong place or a missing `thru`
-  can hide an overlap.
-- Working out a proposal's wording as amended, and the words of a question, is only tested. It's proved
-  just that each fits on one line, and that a wording is the sheet's own until an amendment to it is
-  adopted, and fixed once it's voted on.
+The proofs don't rule out a crash. They go by the files as they were read, and they trust the standard
+library to save a file whole and to make desks take turns. That the minutes fit the sheet and the rules
+is checked on every run.
 
-**Also only tested:**
-- Reading the sheet, the rules and the bill, and that a valid sheet is accepted.
-- The Python module, and its agreement with the new reader. They're compared on slips in a sheet, on
-  very short quotes, and on some 138,000 characters, each as a whole quote.
-- Refusing a sheet that goes beyond `max_degree`, or whose entries quote the bill differently.
-- What `order` prints, and what a late amendment does to a sitting.
-- The heading that `engross` prints, what `--marked` prints, and that the output reads as a bill.
-- That each command uses the files and the typed lines that it's given, the wording of refusals, and
-  the exit codes.
-- Saving through crashes, and from two desks at once.
-- That an open desk keeps up with changes to the sheet, the rules and the bill.
+## What is only tested
+About the files:
+- The sheet, the rules and the bill are read rightly, and a valid sheet is accepted.
+- The Python module works, and agrees with the new reader. They're compared on slips in a sheet, on very
+  short quotes, and on some 138,000 characters, each as a whole quote.
+- A sheet is refused if it goes beyond `max_degree`, or if its entries quote the bill differently.
+- Each command uses the files and the typed lines that it's given, words its refusals rightly, and ends
+  with the right exit code.
+
+About the sitting:
+- `order` prints the right list, and the next question is the first one pending in it.
+- A proposal's wording as amended, and the words of a question, are worked out rightly.
+- A late amendment counts as if it had always been on the sheet.
+
+About the desk:
+- It makes no needless refusal of its own, and always remembers the question on its screen.
+- Its warnings are printed, a withdrawal doesn't use one up, and each lost decision is named.
+- It keeps up with changes to the sheet, the rules and the bill.
+- Results are saved whole through crashes, and from two desks at once.
+
+About the bill:
+- Each line from `check` says the right thing after its id.
+- `engross` prints the right heading, and tells such a heading from other lines.
+- `--marked` prints the right marks, and the output of `engross` reads as a bill.
 
 Random sittings, across lines and pages, are compared with an independent model: their order, overlaps,
 falls, wordings, blocs, late amendments and engrossed bills, plain and marked. So are `check`'s lines, on
 random bills and entries, and an open desk's warnings, as its files change at random.
 
-**Checked on every run:** that the minutes fit the sheet and the rules.
+## Changing the program
+NOTES.md has the rules that must always hold, and the finer ones that this page leaves out. Run
+`stet prove --thorough` for the proofs, and `stet test --thorough --scripts` for the tests.
 
-With 20,000 amendments, `order` and `status` take a second or two, and so do a thousand results. The
-time for `order` and `status` grows with the square of the sheet's size. If they all amend one parent
-and are adopted, `status` takes about three seconds for 9,000. One bloc of all 20,000 takes about three
-seconds too. If they all repeat a paragraph of 300 words, or differ in just one of its words, `order`,
-`status` and that bloc each take less than a second more.
+| To change | Start in src/ at |
+|-|-|
+| The command line | main.stet |
+| How the sheet, the rules and the bill are read | business.stet, shorthand.stet, rules.stet, bill.stet |
+| How quotes are checked | quotes.stet, and fit.stet for the bill |
+| The voting order, and what overlaps | agenda.stet, span.stet, relation.stet |
+| What falls, and wordings as amended | sitting.stet, wording.stet |
+| The saved minutes, or what's typed at the prompt | minutes.stet, typed_line.stet |
+| The open desk, and what it warns of | desk.stet, warnings.stet |
+| What's printed | report.stet, engrossing.stet |
 
-With those 20,000 and a bill of 400,000 words, `check` takes a tenth of a second, and `engross` about as
-long as `status`. A quote with `thru` that has dots, or is wrong, takes time for each of its words times
-each of its passage's: about three seconds for 20,000 words quoted from 200,000.
-
-If 20,000 amendments all compete for one word, `order` prints 3 GB, and needs some 20 seconds and 9 GB of
-memory.
+The tests are in src/*.tests, and those of whole commands share scenes.tests. The scripts in test/ run
+the built program, mostly on large inputs.

@@ -131,7 +131,19 @@ fn Desk.add_result(edit self, saved: [u8]?, typed: Str, put: Question?, seen: St
   // A mistake in the typed line refuses just that result, where one in a file stops the desk.
   {
     @corrections.check_vote(@minutes.sitting, typed, put)
-    @minutes.enter(typed)
+    spec before = @minutes.sitting
+    changed = @minutes.enter(typed)
+
+    // A vote leaves its amendment's wording alone, unless the line also adopts an amendment to it.
+    prove every at in changed {
+      if @minutes.sitting.standings[at] is :decided(_) {
+        is_voted_on(before.agenda, typed, at)
+          and (@minutes.sitting.wordings[at] == before.wordings[at]
+            or adopts_amendment_to(before.agenda, typed, at))
+      }
+    }
+
+    changed
   } catch Problem(problem) {
     fail Refused { reasons: [problem.message] }
   }

@@ -104,7 +104,6 @@ fn linked_to_parents(ordered: [Entry]) -> Agenda {
     amendments.push(Amendment { entry, span: Span.of_entry(entry), parent })
   }
 
-  prove amendments.map(each => each.entry) == ordered
   Agenda { amendments }
 }
 

@@ -1,7 +1,7 @@
 // A sheet's amendments, checked against each other and put in voting order.
 part ordering
 
-import ./entry { Entry, Place, is_well_formed }
+import ./entry { Entry, is_well_formed }
 import ./lines { Problem }
 import ./quotes
 import ./rules { Order, Rules }

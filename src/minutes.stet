@@ -6,7 +6,7 @@ import ./agenda { Agenda }
 import ./lines { Line, Problem, is_tidy, kept_lines }
 import ./report
 import ./rules { Rules }
-import ./sitting { Decision, Outcome, Sitting, Standing, keeps_settled }
+import ./sitting { Outcome, Sitting, Standing, keeps_settled }
 import ./typed_line {
   bloc_in, ids_in, is_rising, is_timely, not_pending, outcome_in, position_of, read_bloc,
   read_outcome,
